@@ -1,0 +1,18 @@
+// The network's performance criteria.
+import json { Json }
+import time
+
+// A level of shaking, on whichever scale the network uses throughout, such as Mercalli or cm/s².
+pub type Intensity = Level where it >= 0
+pub type Level = Decimal(4)
+
+pub type Span = time.Seconds where it >= 0s, "can't be negative"
+
+pub data Criteria {
+  alert_threshold: Intensity,  // The network warned a city whose forecast was at least this.
+  strong_shaking: Intensity,  // A city that shook at least this much needed a warning.
+  min_lead: Span,  // A timely warning arrives at least this long before strong shaking.
+  max_underestimate: Intensity? = none,  // How far an adequate warning may understate it.
+}
+
+pub Criteria is Json { min_lead as "min_lead_seconds" }

@@ -39,7 +39,7 @@ pub fn Notice.is_adequate(self, shaking: Shaking?, criteria: Criteria) -> Bool {
 }
 
 // A warning that comes just as the shaking begins is late, even if the criteria ask for no lead.
-fn is_in_time(at: Moment, onset: Moment, criteria: Criteria) -> Bool {
+pub fn is_in_time(at: Moment, onset: Moment, criteria: Criteria) -> Bool {
   at < onset and onset - at >= criteria.min_lead
 }
 

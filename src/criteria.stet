@@ -7,12 +7,19 @@ pub type Intensity = Level where it >= 0
 pub type Level = Decimal(4)
 
 pub type Span = time.Seconds where it >= 0s, "can't be negative"
+pub type Window = time.Seconds where it > 0s, "must be above 0"
+pub type Kilometers = F64 where it > 0.0, "must be above 0"
 
 pub data Criteria {
   alert_threshold: Intensity,  // The network warned a city whose forecast was at least this.
   strong_shaking: Intensity,  // A city that shook at least this much needed a warning.
   min_lead: Span,  // A timely warning arrives at least this long before strong shaking.
   max_underestimate: Intensity? = none,  // How far an adequate warning may understate it.
+  match_window: Window,  // How far a revision's origin time may be from its earthquake's.
+  match_km: Kilometers,  // How far its epicenter may be.
 }
 
-pub Criteria is Json { min_lead as "min_lead_seconds" }
+pub Criteria is Json {
+  min_lead as "min_lead_seconds"
+  match_window as "match_seconds"
+}

@@ -2,7 +2,13 @@
 import ./criteria { Criteria, Intensity }
 import ./grading { Evidence, Notice, Shaking }
 
-pub const usual = Criteria { alert_threshold: 4, strong_shaking: 5, min_lead: 5s }
+pub const usual = Criteria {
+  alert_threshold: 4,
+  strong_shaking: 5,
+  min_lead: 5s,
+  match_window: 15s,
+  match_km: 100.0,
+}
 
 pub fn at(offset: Duration) -> Moment { Moment.from_seconds(1_772_366_400) + offset }
 

@@ -1,0 +1,92 @@
+// Decides which earthquake each revision of an alert was about.
+import ./criteria { Criteria }
+
+pub type Latitude = F64 where -90.0 <= it <= 90.0, "must be from -90 to 90"
+pub type Longitude = F64 where -180.0 <= it <= 180.0, "must be from -180 to 180"
+
+// When and where an earthquake began, either in fact or by a revision's estimate.
+pub data Source { origin: Moment, latitude: Latitude, longitude: Longitude }
+
+pub data Estimate { issued: Moment, source: Source }
+
+// Earthquakes are named by their positions in the catalog. The match was a matter of judgment
+// unless `candidates`, the earthquakes that the estimate fits, has just the one that was chosen.
+pub data Match { earthquake: Size?, candidates: List<Size> }
+
+const earth_radius_km = 6371.0
+
+// This is the haversine formula. Rounding can take its sum just past 1 for opposite points.
+fn distance_km(a: Source, b: Source) -> F64 {
+  north = ((b.latitude - a.latitude).to_radians() / 2.0).sin()
+  east = ((b.longitude - a.longitude).to_radians() / 2.0).sin()
+  narrowing = a.latitude.to_radians().cos() * b.latitude.to_radians().cos()
+  2.0 * earth_radius_km * min(north * north + narrowing * east * east, 1.0).sqrt().asin()
+}
+
+fn Estimate.fits(self, earthquake: Source, criteria: Criteria) -> Bool {
+  earthquake.origin <= @issued
+    and (@source.origin - earthquake.origin).abs() <= criteria.match_window
+    and distance_km(@source, earthquake) <= criteria.match_km
+}
+
+// Adds the errors in time and in place, each as a share of what the criteria allow.
+fn Estimate.misfit(self, earthquake: Source, criteria: Criteria) -> F64 {
+  seconds = (@source.origin - earthquake.origin).abs().float_seconds()
+  seconds / criteria.match_window.float_seconds()
+    + distance_km(@source, earthquake) / criteria.match_km
+}
+
+fn Estimate.candidates(self, catalog: [Source], criteria: Criteria) -> List<Size> {
+  claim every index in result { index < catalog.size and catalog[index].origin <= @issued }
+
+  var found = List<Size>()
+  for index, earthquake in catalog {
+    if @fits(earthquake, criteria) { found.push(index) }
+  }
+
+  found
+}
+
+fn Estimate.best_fit(self, catalog: [Source], criteria: Criteria) -> Size? {
+  @candidates(catalog, criteria)
+    .min_by(index => (@misfit(catalog[index], criteria), catalog[index].origin))
+}
+
+// `subject` is the earthquake that the alert as a whole was about.
+fn match_revision(
+  revision: Estimate,
+  subject: Size?,
+  catalog: [Source],
+  criteria: Criteria,
+) -> Match {
+  claim if result.earthquake is some(index) {
+    index < catalog.size and catalog[index].origin <= revision.issued
+  }
+
+  candidates = revision.candidates(catalog, criteria)
+  stays = subject is some(index)
+    and (candidates.has(index)
+      or (candidates.is_empty() and catalog[index].origin <= revision.issued))
+  Match {
+    earthquake: if stays { subject } else { revision.best_fit(catalog, criteria) },
+    candidates,
+  }
+}
+
+// Matches one alert's revisions, which are given oldest first.
+//
+// Early estimates are rough, and between two close earthquakes the nearer is often the wrong one.
+// So the last revision that fits anything decides for the whole alert, and an earlier one only goes
+// its own way if it fits another earthquake and not that one, as when an alert for a foreshock is
+// revised to describe the main shock.
+pub fn match_alert(revisions: [Estimate], catalog: [Source], criteria: Criteria) -> List<Match> {
+  claim result.size == revisions.size
+  claim every at, found in result {
+    if found.earthquake is some(index) {
+      index < catalog.size and catalog[index].origin <= revisions[at].issued
+    }
+  }
+
+  subject = revisions.filter_map(revision => revision.best_fit(catalog, criteria)).last()
+  revisions.map(revision => match_revision(revision, subject, catalog, criteria))
+}

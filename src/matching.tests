@@ -1,0 +1,59 @@
+import ./helpers { at, usual }
+
+// These are all on the equator, where a degree is 111.2 km.
+fn source(origin: Duration, longitude: Longitude) -> Source {
+  Source { origin: at(origin), latitude: 0.0, longitude }
+}
+
+fn estimate(issued: Duration, origin: Duration, longitude: Longitude) -> Estimate {
+  Estimate { issued: at(issued), source: source(origin, longitude) }
+}
+
+fn matched(revisions: [Estimate], catalog: [Source]) -> List<Size?> {
+  match_alert(revisions, catalog, usual).map(found => found.earthquake)
+}
+
+test "distances" {
+  mexico_city = Source { origin: at(0s), latitude: 19.4326, longitude: -99.1332 }
+  guadalajara = Source { origin: at(0s), latitude: 20.6597, longitude: -103.3496 }
+  expect distance_km(mexico_city, guadalajara).round() == 461.0
+  expect distance_km(source(0s, 179.5), source(0s, -179.5)).round() == 111.0
+  expect distance_km(source(0s, 0.0), source(0s, 180.0)).round() == 20015.0
+}
+
+test "an estimate has to be close in both time and place" {
+  catalog = [source(0s, 0.0)]
+  expect matched([estimate(20s, each(-15s, 15s), 0.89)], catalog) == [0]
+  expect matched([estimate(20s, each(-15001ms, 15001ms), 0.0)], catalog) == [none]
+  expect matched([estimate(20s, 0s, 0.9)], catalog) == [none]
+  expect matched([estimate(20s, 0s, 0.0)], []) == [none]
+}
+
+test "two earthquakes seconds apart each get their own alert" {
+  catalog = [source(0s, 0.0), source(8s, 0.2)]
+  expect match_alert([estimate(10s, 1s, 0.1)], catalog, usual)
+    == [Match { earthquake: 0, candidates: [0, 1] }]
+  expect matched([estimate(14s, 7s, 0.1)], catalog) == [1]
+  expect matched([estimate(14s, 4s, 0.19)], catalog) == [1]
+}
+
+test "a tie goes to the earlier earthquake, whatever the catalog's order" {
+  expect matched([estimate(10s, 4s, 0.0)], [source(0s, 0.0), source(8s, 0.0)]) == [0]
+  expect matched([estimate(10s, 4s, 0.0)], [source(8s, 0.0), source(0s, 0.0)]) == [1]
+}
+
+test "a rough first estimate stays with its alert" {
+  catalog = [source(0s, 0.0), source(8s, 0.2)]
+  rough = each(estimate(9s, 6s, 0.2), estimate(9s, 0s, 3.0))
+  expect matched([rough, estimate(12s, 0s, 0.0)], catalog) == [0, 0]
+}
+
+test "an alert can move from a foreshock to the main shock" {
+  catalog = [source(0s, 0.0), source(20s, 0.0)]
+  revisions = [estimate(5s, 0s, 0.0), estimate(21s, 0s, 0.0), estimate(26s, 19s, 0.0)]
+  expect matched(revisions, catalog) == [0, 0, 1]
+}
+
+test "a revision gets no credit for an earthquake that hadn't begun" {
+  expect matched([estimate(-1s, -4s, 0.0), estimate(5s, 0s, 0.0)], [source(0s, 0.0)]) == [none, 0]
+}

@@ -1,15 +1,14 @@
-import ./helpers { at, notice, shook }
+import ./helpers { at, coast, notice, shook }
 
 const first = RevisionId { alert: "A", number: 1 }
 const second = RevisionId { alert: "A", number: 2 }
-const coast = Source { origin: at(0s), latitude: 16.8, longitude: -99.9 }
 
 fn sample() -> Records {
   var records = Records.new()
   records.add_city("México", 900)
   records.add_city("Puebla", 100)
-  records.add_earthquake("E", coast)
-  records.add_revision(first, Estimate { issued: at(5s), source: coast })
+  records.add_earthquake("E", coast(0s))
+  records.add_revision(first, Estimate { issued: at(5s), source: coast(0s) })
   records.add_forecast(first, "México", 5)
   records
 }
@@ -21,10 +20,10 @@ test "a city can't be listed twice, however it's typed" {
 
 test "repeated, unknown and impossible facts are refused, and change nothing" {
   var records = sample()
-  expect records.add_earthquake("E", coast) fails :repeated_earthquake
+  expect records.add_earthquake("E", coast(0s)) fails :repeated_earthquake
   expect records.add_revision(first, Estimate {
     issued: at(6s),
-    source: coast,
+    source: coast(0s),
   }) fails :repeated_revision
 
   expect records.add_forecast(first, "México", 6) fails :repeated_forecast

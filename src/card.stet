@@ -1,0 +1,73 @@
+// The report card for one earthquake.
+import ./criteria { Criteria }
+import ./delays { Cause, Delays }
+import ./grading { Evidence, Notice, Outcome, Shaking }
+import ./records { City }
+import ./review { Event, Review }
+
+pub data Grade {
+  city: City,
+  outcome: Outcome,
+  shaking: Shaking?,
+  first_warning: Notice?,
+  lead: Duration?,
+  delays: Delays?,
+  cause: Cause?,
+}
+
+pub data Tally { cities: Int = 0, people: Int = 0 }
+pub type Card { pub readonly grades: List<Grade> }
+
+pub fn Grade.new(city: City, evidence: Evidence, criteria: Criteria) -> Grade {
+  Grade {
+    city,
+    outcome: evidence.outcome(criteria),
+    shaking: evidence.shaking,
+    first_warning: evidence.first_warning(criteria),
+    lead: delays.lead(evidence, criteria),
+    delays: delays.split(evidence, criteria),
+    cause: delays.cause(evidence, criteria),
+  }
+}
+
+pub fn Card.new(review: Review, event: Event) -> Card {
+  // Every city has one grade.
+  claim result.grades.map(grade => grade.city) == review.cities.values()
+
+  claim every at, key in review.cities.keys() {
+    if not event.earthquake.shaking.has(key) { result.grades[at].outcome is :unverified }
+  }
+
+  claim every at, key in review.cities.keys() {
+    if result.grades[at].outcome is :timely {
+      result.grades[at].first_warning is some(warning)
+        and event.earthquake.shaking.get(key)?.onset is some(onset)
+        and warning.issued < onset
+    }
+  }
+
+  Card {
+    grades: review.cities.map((key, city) => Grade(city, event.evidence(key), review.criteria)),
+  }
+}
+
+pub fn Card.tally(self, outcome: Outcome) -> Tally {
+  Tally {
+    cities: @grades.count(grade => grade.outcome == outcome),
+    people: @grades.sum(grade => if grade.outcome == outcome {
+      Int(grade.city.population)
+    } else {
+      0
+    }),
+  }
+}
+
+pub proof fn everyone_is_counted_once(card: Card) {
+  claim card.tally(:timely).people
+      + card.tally(:late).people
+      + card.tally(:missed).people
+      + card.tally(:unnecessary).people
+      + card.tally(:quiet).people
+      + card.tally(:unverified).people
+    == card.grades.sum(grade => Int(grade.city.population))
+}

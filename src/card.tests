@@ -1,0 +1,28 @@
+import ./helpers { doublet, notice, send, shook, usual }
+
+test "a city that two alerts warned is counted once" {
+  var records = doublet()
+  send(edit records, "A", 0s, "Puebla", notice(1, 5s, 5, 9s))
+  send(edit records, "B", 1s, "Puebla", notice(1, 6s, 5, 7s))
+  records.add_shaking("first", "Puebla", shook(6, 30s))
+  records.add_shaking("first", "Acapulco", shook(7, 3s))
+
+  review = Review(records, usual)
+  card = Card(review, review.events[0])
+  expect card.grades[1].first_warning?.alert == "B"
+  expect card.tally(:timely) == Tally { cities: 1, people: 20 }
+  expect card.tally(:missed) == Tally { cities: 1, people: 700 }
+  expect card.tally(:unverified) == Tally { cities: 1, people: 3 }
+  expect card.tally(:late) == Tally {}
+}
+
+test "one earthquake's warning and shaking don't count for the next" {
+  var records = doublet()
+  send(edit records, "A", 0s, "Puebla", notice(1, 11s, 5, 12s))
+  records.add_shaking("first", "Toluca", shook(2))
+  records.add_shaking("second", "Puebla", shook(6, 40s))
+
+  review = Review(records, usual)
+  outcomes = Card(review, review.events[1]).grades.map(grade => grade.outcome)
+  expect outcomes == [:unverified, :missed, :unverified]
+}

@@ -4,7 +4,7 @@ import time
 
 // A level of shaking, on whichever scale the network uses throughout, such as Mercalli or cm/s².
 pub type Intensity = Level where it >= 0
-pub type Level = Decimal(4)
+pub type Level = Decimal(9)
 
 pub type Span = time.Seconds where it >= 0s, "can't be negative"
 pub type Window = time.Seconds where it > 0s, "must be above 0"

@@ -1,0 +1,114 @@
+// Reads the network's records from CSV text.
+import csv
+import unicode
+import ./criteria { Intensity }
+import ./grading { Shaking }
+import ./matching { Estimate, Latitude, Longitude, Source }
+import ./records { Problem, Records, RevisionId }
+
+// These are in the order that they have to be added, since each refers to those above it.
+pub type Sheet = cities | earthquakes | revisions | forecasts | deliveries | shaking
+
+type Name = Text where not unicode.trim(it).is_empty(), "can't be blank"
+
+data CityRow is csv.Csv { city: Name, population: u32 }
+
+data EarthquakeRow is csv.Csv {
+  earthquake: Name,
+  origin: Moment,
+  latitude: Latitude,
+  longitude: Longitude,
+}
+
+data RevisionRow is csv.Csv {
+  alert: Name,
+  revision: Int,
+  issued: Moment,
+  origin: Moment,
+  latitude: Latitude,
+  longitude: Longitude,
+}
+
+data ForecastRow is csv.Csv { alert: Name, revision: Int, city: Name, intensity: Intensity }
+data DeliveryRow is csv.Csv { alert: Name, revision: Int, city: Name, delivered: Moment? }
+
+data ShakingRow is csv.Csv { earthquake: Name, city: Name, intensity: Intensity?, onset: Moment? }
+  where intensity is not none or onset is none, "has an onset but no intensity"
+
+// A row that's well formed, but contradicts the rest of the records.
+pub data BadRow { line: Int, problem: Problem }
+
+pub BadRow is Shown {
+  fn text(self) -> Text { "{@problem.message}, on line {@line}" }
+}
+
+pub data MissingColumn { name: Text }
+
+pub MissingColumn is Shown {
+  fn text(self) -> Text { "the header has no column {@name}" }
+}
+
+fn Sheet.columns(self) -> List<Text> {
+  match self {
+    :cities => csv.column_names<CityRow>()
+    :earthquakes => csv.column_names<EarthquakeRow>()
+    :revisions => csv.column_names<RevisionRow>()
+    :forecasts => csv.column_names<ForecastRow>()
+    :deliveries => csv.column_names<DeliveryRow>()
+    :shaking => csv.column_names<ShakingRow>()
+  }
+}
+
+// If this fails, the rows above the bad one have been added.
+pub fn add(edit records: Records, sheet: Sheet, text: Str) {
+  var reader = csv.named_reader(text, ',')
+
+  // Without this, an export that came out empty would read as if no warning had been delivered.
+  for name in sheet.columns() {
+    if not reader.names.any(heading => heading.trim() == name) { fail MissingColumn { name } }
+  }
+
+  while reader.next() {
+    add_row(edit records, sheet, reader) catch Problem(problem) {
+      fail BadRow { line: reader.line, problem }
+    }
+  }
+}
+
+fn add_row(edit records: Records, sheet: Sheet, reader: csv.Reader) {
+  options = csv.RecordOptions { trim_cells: true }
+  match sheet {
+    :cities => {
+      row = reader.decode<CityRow>(options)
+      records.add_city(row.city, row.population)
+    }
+    :earthquakes => {
+      row = reader.decode<EarthquakeRow>(options)
+      source = Source { origin: row.origin, latitude: row.latitude, longitude: row.longitude }
+      records.add_earthquake(row.earthquake, source)
+    }
+    :revisions => {
+      row = reader.decode<RevisionRow>(options)
+      id = RevisionId { alert: row.alert, number: row.revision }
+      source = Source { origin: row.origin, latitude: row.latitude, longitude: row.longitude }
+      records.add_revision(id, Estimate { issued: row.issued, source })
+    }
+    :forecasts => {
+      row = reader.decode<ForecastRow>(options)
+      id = RevisionId { alert: row.alert, number: row.revision }
+      records.add_forecast(id, row.city, row.intensity)
+    }
+    :deliveries => {
+      row = reader.decode<DeliveryRow>(options)
+      id = RevisionId { alert: row.alert, number: row.revision }
+      if row.delivered is some(delivered) { records.add_delivery(id, row.city, delivered) }
+    }
+    :shaking => {
+      row = reader.decode<ShakingRow>(options)
+
+      // An empty cell is a station that recorded nothing. As a zero, it could make a false alarm.
+      peak = row.intensity else return
+      records.add_shaking(row.earthquake, row.city, Shaking { peak, onset: row.onset })
+    }
+  }
+}

@@ -1,0 +1,67 @@
+import ./helpers { doublet, notice, send, shook }
+
+fn refusal(sheet: Sheet, text: Str) -> Text {
+  var records = doublet()
+  add(edit records, sheet, text) catch e { return "{e}" }
+  "accepted"
+}
+
+test "every sheet is read, with its columns in any order and its times in any zone" {
+  var records = Records.new()
+  add(
+    edit records,
+    :cities,
+    "\u{feff}population,city,note\r\n700,Acapulco,\r\n20, Puebla,\r\n3,Toluca,x",
+  )
+  add(edit records, :earthquakes, """
+    earthquake,origin,latitude,longitude
+    first,2026-03-01T12:00:00Z,16.8,-99.9
+    second,2026-03-01T06:00:10-06:00,16.8,-99.9
+    """)
+  add(edit records, :revisions, """
+    alert,revision,issued,origin,latitude,longitude
+    A,1,2026-03-01T12:00:05Z,2026-03-01T12:00:01Z,16.8,-99.9
+    """)
+  add(edit records, :forecasts, "alert,revision,city,intensity\nA,1,Puebla,4.5")
+  add(
+    edit records,
+    :deliveries,
+    "alert,revision,city,delivered\nA,1,Puebla,2026-03-01T12:00:06.25Z",
+  )
+  add(
+    edit records,
+    :shaking,
+    "earthquake,city,intensity,onset\nfirst,Puebla,6,2026-03-01T12:00:30Z",
+  )
+
+  var expected = doublet()
+  send(edit expected, "A", 1s, "Puebla", notice(1, 5s, 4.5, 6.25s))
+  expected.add_shaking("first", "Puebla", shook(6, 30s))
+  expect records == expected
+}
+
+test "an empty intensity is no data, and not a zero" {
+  var records = doublet()
+  add(edit records, :shaking, "earthquake,city,intensity,onset\nfirst,Puebla,,")
+  expect records == doublet()
+}
+
+test "a sheet needs its header, but no rows" {
+  expect refusal(:cities, "city,population") == "accepted"
+  expect refusal(:cities, each("", "León,5")) == "the header has no column city"
+}
+
+test "a refusal says where and why" {
+  expect refusal(:cities, "city,population\nLeón,1\npuebla,2")
+    == "this city is already listed, on line 3"
+  expect refusal(:cities, "city,population\n ,1") == "city: can't be blank, on line 2"
+  expect refusal(:earthquakes, "earthquake,origin,latitude,longitude\nE,2026-03-01T12:00:00Z,NaN,0")
+    == "latitude: must be from -90 to 90, on line 2"
+
+  start = "earthquake,city,intensity,onset\nfirst,Puebla"
+  expect refusal(:shaking, "{start},-1,") == "intensity: must be at least 0, on line 2"
+  expect refusal(:shaking, "{start},,2026-03-01T12:00:30Z")
+    == "has an onset but no intensity, on line 2"
+  expect refusal(:shaking, "{start},6,2026-03-01T12:00:30")
+    == "onset: must be a date and time, such as 2026-01-02T03:04:05Z, on line 2"
+}

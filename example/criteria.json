@@ -1,0 +1,7 @@
+{
+  "alert_threshold": 4.5,
+  "strong_shaking": 5,
+  "min_lead_seconds": 5,
+  "match_seconds": 15,
+  "match_km": 100
+}

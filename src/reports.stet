@@ -1,0 +1,99 @@
+// Writes the library's results as text for people.
+import time
+import ./card { Card, Grade }
+import ./delays { Cause }
+import ./grading { Outcome }
+import ./layout { columns, level, line, seconds }
+import ./review { Entry, Event, Review }
+
+table describe(cause: Cause) -> Str {
+  :no_forecast    => "no forecast"
+  :underestimated => "underestimated"
+  :slow_detection => "slow detection"
+  :slow_delivery  => "slow delivery"
+  :not_delivered  => "not delivered"
+}
+
+fn heading(event: Event) -> Text {
+  line("Earthquake {event.earthquake.id}, {time.Timestamp.of(event.earthquake.source.origin)}")
+}
+
+fn label(entry: Entry) -> Text { "{entry.id.alert}/{entry.id.number}" }
+
+// Returns each earthquake's card, and then the revisions that match no earthquake.
+pub fn report(review: Review) -> Text {
+  var sections = List<Text>()
+  for event in review.events {
+    card = Card(review, event)
+    sections.extend([heading(event), grade_table(card), tally_table(card)])
+    doubts = event.doubtful_entries().map(entry => doubt(entry))
+    if not doubts.is_empty() { sections.push(doubts.join("")) }
+  }
+
+  if review.events.is_empty() { sections.push(line("No earthquakes are listed.")) }
+  if not review.unmatched.is_empty() {
+    sections.extend([line("Revisions that match no earthquake"), unmatched_table(review)])
+  }
+
+  sections.join("\n")
+}
+
+fn grade_table(card: Card) -> Text {
+  columns(
+    [
+      ("City", :left),
+      ("People", :right),
+      ("Shaking", :right),
+      ("Outcome", :left),
+      ("Warning", :left),
+      ("Lead", :right),
+      ("Detection", :right),
+      ("Delivery", :right),
+      ("Cause", :left),
+    ],
+    card.grades.map(grade => grade_row(grade)),
+  )
+}
+
+fn grade_row(grade: Grade) -> List<Text> {
+  [
+    grade.city.name,
+    Int(grade.city.population).with_commas(),
+    level(grade.shaking?.peak),
+    grade.outcome.name,
+    if grade.first_warning is some(warning) { "{warning.alert}/{warning.revision}" } else { "-" },
+    seconds(grade.lead),
+    seconds(grade.delays?.detection),
+    seconds(grade.delays?.delivery),
+    if grade.cause is some(cause) { describe(cause) } else { "-" },
+  ]
+}
+
+fn tally_table(card: Card) -> Text {
+  var rows = List<List<Text>>()
+  for outcome in Outcome.all {
+    tally = card.tally(outcome)
+    rows.push([outcome.name, tally.cities.with_commas(), tally.people.with_commas()])
+  }
+
+  columns([("Outcome", :left), ("Cities", :right), ("People", :right)], rows)
+}
+
+fn doubt(entry: Entry) -> Text {
+  if entry.candidates.is_empty() {
+    line("Check {label(entry)}: its own estimate fits no earthquake, so it follows its alert.")
+  } else {
+    line("Check {label(entry)}: its estimate fits {entry.candidates.join(" and ")}.")
+  }
+}
+
+fn unmatched_table(review: Review) -> Text {
+  var rows = List<List<Text>>()
+  for entry in review.unmatched {
+    warned = review.cities_warned_by(entry).map(city => city.name)
+    issued = time.Timestamp.of(entry.revision.estimate.issued)
+    rows.push([label(entry), "{issued}", if warned.is_empty() { "-" } else { warned.join("; ") }])
+  }
+
+  columns([("Revision", :left), ("Issued", :left), ("Cities warned (unverified)", :left)], rows)
+}

@@ -1,9 +1,9 @@
 // How values and tables look in the reports.
 import unicode
-import ./criteria { Intensity }
+import ./criteria { Level }
 
-pub fn level(intensity: Intensity?) -> Text {
-  known = intensity else return "-"
+pub fn level(value: Level?) -> Text {
+  known = value else return "-"
   known.text().without_trailing_zeros()
 }
 

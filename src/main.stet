@@ -4,14 +4,15 @@ import io
 import json
 import system
 import ./criteria { Criteria }
-import ./records { Records }
+import ./records { Records, city_key }
 import ./reports
 import ./review { Review }
 import ./sheets { Sheet }
 
 // Judges past earthquake warnings, city by city.
 type Command =
-  | report(folder: cli.File)  // grade every city for every earthquake
+  | report(folder: cli.File)               // grade every city for every earthquake
+  | explain(folder: cli.File, city: Text)  // compare each revision with one city's shaking
 
 Command is cli.Cli
 
@@ -41,6 +42,12 @@ fn load(folder: Path) -> Review {
 fn run(command: Command) -> Text {
   match command {
     :report(folder) => reports.report(load(folder.path()))
+    :explain(folder, name) => {
+      review = load(folder.path())
+      city = city_key(name)
+      if not review.cities.has(city) { fail BadInput { message: "{name} isn't in cities.csv" } }
+      reports.explain(review, city)
+    }
   }
 }
 

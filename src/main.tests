@@ -3,6 +3,7 @@ import server/scenarios { CommandResult, run_command, start_command, write_file 
 
 const example = embed "../example/"
 const expected_report: Str = embed "../test/expected/report.txt"
+const expected_explain: Str = embed "../test/expected/explain.txt"
 
 fn with_example(scene: fn()) {
   scenarios.run(main, autostart: false, () => {
@@ -18,6 +19,15 @@ fn refused(message: Str) -> CommandResult {
 test "report" with scenarios {
   with_example(() => {
     expect run_command("report example") == CommandResult { stdout: expected_report }
+  })
+}
+
+test "explain" with scenarios {
+  with_example(() => {
+    expect run_command("explain example chilpancingo") == CommandResult { stdout: expected_explain }
+    expect run_command("explain example Toluca").stdout
+      .contains("Outcome: unverified. There is no shaking data.")
+    expect run_command("explain example Lima") == refused("Lima isn't in cities.csv")
   })
 }
 

@@ -1,9 +1,11 @@
 // Writes the library's results as text for people.
 import time
 import ./card { Card, Grade }
+import ./comparison { Comparison }
 import ./delays { Cause }
-import ./grading { Outcome }
+import ./grading { Evidence, Notice, Outcome }
 import ./layout { columns, level, line, seconds }
+import ./records { CityKey }
 import ./review { Entry, Event, Review }
 
 table describe(cause: Cause) -> Str {
@@ -19,6 +21,7 @@ fn heading(event: Event) -> Text {
 }
 
 fn label(entry: Entry) -> Text { "{entry.id.alert}/{entry.id.number}" }
+fn notice_label(notice: Notice) -> Text { "{notice.alert}/{notice.revision}" }
 
 // Returns each earthquake's card, and then the revisions that match no earthquake.
 pub fn report(review: Review) -> Text {
@@ -61,7 +64,7 @@ fn grade_row(grade: Grade) -> List<Text> {
     Int(grade.city.population).with_commas(),
     level(grade.shaking?.peak),
     grade.outcome.name,
-    if grade.first_warning is some(warning) { "{warning.alert}/{warning.revision}" } else { "-" },
+    if grade.first_warning is some(warning) { notice_label(warning) } else { "-" },
     seconds(grade.lead),
     seconds(grade.delays?.detection),
     seconds(grade.delays?.delivery),
@@ -96,4 +99,58 @@ fn unmatched_table(review: Review) -> Text {
   }
 
   columns([("Revision", :left), ("Issued", :left), ("Cities warned (unverified)", :left)], rows)
+}
+
+// Returns every revision's forecast for one city, earthquake by earthquake.
+pub fn explain(review: Review, city: CityKey) -> Text {
+  require review.cities.has(city)
+
+  var sections: List<Text> = [
+    line("{review.cities[city].name}, with times counted from each earthquake's origin"),
+  ]
+  for event in review.events {
+    evidence = event.evidence(city)
+    outcome = evidence.outcome(review.criteria)
+    sections.push(heading(event) + line("Outcome: {outcome.name}. {shaking_summary(evidence)}"))
+
+    rows = comparison.compare(evidence, review.criteria)
+    if not rows.is_empty() { sections.push(comparison_table(rows, evidence.origin)) }
+  }
+
+  sections.join("\n")
+}
+
+fn shaking_summary(evidence: Evidence) -> Text {
+  shaking = evidence.shaking else return "There is no shaking data."
+  onset = shaking.onset else return "Shaking reached {level(shaking.peak)}."
+  "Shaking reached {level(shaking.peak)}, with its onset at {seconds(onset - evidence.origin)}."
+}
+
+fn comparison_table(rows: [Comparison], origin: Moment) -> Text {
+  columns(
+    [
+      ("Revision", :left),
+      ("Forecast", :right),
+      ("Error", :right),
+      ("Issued", :right),
+      ("Arrived", :right),
+      ("Lead", :right),
+      ("Taken alone", :left),
+      ("Cause", :left),
+    ],
+    rows.map(row => comparison_row(row, origin)),
+  )
+}
+
+fn comparison_row(row: Comparison, origin: Moment) -> List<Text> {
+  [
+    notice_label(row.notice),
+    level(row.notice.forecast),
+    level(row.error),
+    seconds(row.notice.issued - origin),
+    seconds(row.notice.delivered.map(at => at - origin)),
+    seconds(row.lead),
+    row.outcome.name,
+    if row.cause is some(cause) { describe(cause) } else { "-" },
+  ]
 }

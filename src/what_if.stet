@@ -1,0 +1,46 @@
+// Works out how another alert threshold would have changed the results.
+import ./criteria { Criteria, Intensity, Span }
+import ./grading { Evidence, Notice, Outcome }
+
+// `is_estimate` says that the outcome rests on a delivery that was assumed, and not recorded.
+pub data Replay { outcome: Outcome, is_estimate: Bool }
+
+// Gives a delivery time to each notice that wasn't sent because it was below the real threshold.
+// A warning that was lost stays lost. If nothing else reached the city either, its link was down,
+// and no threshold would have helped.
+fn with_unsent_delivered(notices: [Notice], criteria: Criteria, delay: Span) -> List<Notice> {
+  is_link_down = notices.any(notice => notice.is_warning(criteria))
+    and notices.all(notice => notice.delivered is none)
+
+  notices.map(notice => {
+    is_unsent = notice.delivered is none and not notice.is_warning(criteria)
+    if is_unsent and not is_link_down {
+      Notice { ..notice, delivered: notice.issued + delay }
+    } else {
+      notice
+    }
+  })
+}
+
+// Grades one city as if the network had used `threshold`. `delay` is its usual delivery delay.
+pub fn replay(evidence: Evidence, criteria: Criteria, threshold: Intensity, delay: Span) -> Replay {
+  spec actual = evidence.outcome(criteria)
+
+  claim if threshold == criteria.alert_threshold { result.outcome == actual }
+  claim if threshold >= criteria.alert_threshold { not result.is_estimate }
+  claim if threshold <= criteria.alert_threshold and actual is :timely { result.outcome is :timely }
+  claim if evidence.shaking is none { result.outcome is :unverified }
+  claim if result.outcome is :timely {
+    evidence.shaking?.onset is some(onset)
+      and any notice in evidence.notices { notice.forecast >= threshold and notice.issued < onset }
+  }
+
+  other = Criteria { ..criteria, alert_threshold: threshold }
+  assumed = Evidence {
+    ..evidence,
+    notices: with_unsent_delivered(evidence.notices, criteria, delay),
+  }
+
+  outcome = assumed.outcome(other)
+  Replay { outcome, is_estimate: outcome != evidence.outcome(other) }
+}

@@ -3,5 +3,6 @@
   "strong_shaking": 5,
   "min_lead_seconds": 5,
   "match_seconds": 15,
-  "match_km": 100
+  "match_km": 100,
+  "default_delivery_seconds": 3
 }

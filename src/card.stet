@@ -18,6 +18,11 @@ pub data Grade {
 pub data Tally { cities: Int = 0, people: Int = 0 }
 pub type Card { pub readonly grades: List<Grade> }
 
+pub fn Tally.add(edit self, city: City) {
+  @cities += 1
+  @people += city.population
+}
+
 pub fn Grade.new(city: City, evidence: Evidence, criteria: Criteria) -> Grade {
   Grade {
     city,

@@ -17,9 +17,11 @@ pub data Criteria {
   max_underestimate: Intensity? = none,  // How far an adequate warning may understate it.
   match_window: Window,  // How far a revision's origin time may be from its earthquake's.
   match_km: Kilometers,  // How far its epicenter may be.
+  default_delivery: Span,  // The delay that a what-if assumes for a city with no deliveries.
 }
 
 pub Criteria is Json {
   min_lead as "min_lead_seconds"
   match_window as "match_seconds"
+  default_delivery as "default_delivery_seconds"
 }

@@ -10,6 +10,7 @@ pub const usual = Criteria {
   min_lead: 5s,
   match_window: 15s,
   match_km: 100.0,
+  default_delivery: 2s,
 }
 
 pub fn at(offset: Duration) -> Moment { Moment.from_seconds(1_772_366_400) + offset }

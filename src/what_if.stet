@@ -44,3 +44,9 @@ pub fn replay(evidence: Evidence, criteria: Criteria, threshold: Intensity, dela
   outcome = assumed.outcome(other)
   Replay { outcome, is_estimate: outcome != evidence.outcome(other) }
 }
+
+// Returns whether any of these notices would have reached their city as a warning.
+pub fn would_warn(notices: [Notice], criteria: Criteria, threshold: Intensity) -> Bool {
+  with_unsent_delivered(notices, criteria, 0s)
+    .any(notice => notice.forecast >= threshold and notice.delivered is not none)
+}

@@ -3,7 +3,7 @@ import cli
 import io
 import json
 import system
-import ./criteria { Criteria }
+import ./criteria { Criteria, Intensity }
 import ./records { Records, city_key }
 import ./reports
 import ./review { Review }
@@ -11,8 +11,11 @@ import ./sheets { Sheet }
 
 // Judges past earthquake warnings, city by city.
 type Command =
-  | report(folder: cli.File)               // grade every city for every earthquake
+  | report(folder: cli.File)  // grade every city for every earthquake
   | explain(folder: cli.File, city: Text)  // compare each revision with one city's shaking
+  | what_if(folder: cli.File, thresholds: Thresholds)  // try other alert thresholds
+
+type Thresholds = List<Intensity> where it.size > 0
 
 Command is cli.Cli
 
@@ -47,6 +50,10 @@ fn run(command: Command) -> Text {
       city = city_key(name)
       if not review.cities.has(city) { fail BadInput { message: "{name} isn't in cities.csv" } }
       reports.explain(review, city)
+    }
+    :what_if(folder, thresholds) => {
+      review = load(folder.path())
+      thresholds.map(threshold => reports.what_if(review, threshold)).join("\n")
     }
   }
 }

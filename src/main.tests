@@ -4,6 +4,7 @@ import server/scenarios { CommandResult, run_command, start_command, write_file 
 const example = embed "../example/"
 const expected_report: Str = embed "../test/expected/report.txt"
 const expected_explain: Str = embed "../test/expected/explain.txt"
+const expected_what_if: Str = embed "../test/expected/what-if.txt"
 
 fn with_example(scene: fn()) {
   scenarios.run(main, autostart: false, () => {
@@ -28,6 +29,14 @@ test "explain" with scenarios {
     expect run_command("explain example Toluca").stdout
       .contains("Outcome: unverified. There is no shaking data.")
     expect run_command("explain example Lima") == refused("Lima isn't in cities.csv")
+  })
+}
+
+test "what-if" with scenarios {
+  with_example(() => {
+    expect run_command("what-if example 4 5") == CommandResult { stdout: expected_what_if }
+    expect run_command("what-if example 4.5").stdout.contains("No outcome changes.")
+    expect run_command("what-if example {each("", "-1", "high")}").exit_code == 2
   })
 }
 

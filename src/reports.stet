@@ -1,12 +1,14 @@
 // Writes the library's results as text for people.
 import time
-import ./card { Card, Grade }
+import ./card { Card, Grade, Tally }
 import ./comparison { Comparison }
+import ./criteria { Intensity }
 import ./delays { Cause }
 import ./grading { Evidence, Notice, Outcome }
 import ./layout { columns, level, line, seconds }
 import ./records { CityKey }
 import ./review { Entry, Event, Review }
+import ./trial { Change, Trial }
 
 table describe(cause: Cause) -> Str {
   :no_forecast    => "no forecast"
@@ -152,5 +154,74 @@ fn comparison_row(row: Comparison, origin: Moment) -> List<Text> {
     seconds(row.lead),
     row.outcome.name,
     if row.cause is some(cause) { describe(cause) } else { "-" },
+  ]
+}
+
+// Returns the outcomes that another threshold would have changed, and the totals either way.
+pub fn what_if(review: Review, threshold: Intensity) -> Text {
+  trial = Trial(review, threshold)
+  [
+    line("Threshold {level(threshold)} in place of {level(review.criteria.alert_threshold)}"),
+    if trial.changes.is_empty() {
+      line("No outcome changes.")
+    } else {
+      change_table(trial.changes)
+    },
+    totals_table(trial),
+  ].join("\n")
+}
+
+fn change_table(changes: [Change]) -> Text {
+  columns(
+    [
+      ("Earthquake", :left),
+      ("City", :left),
+      ("People", :right),
+      ("Was", :left),
+      ("Would be", :left),
+    ],
+    changes.map(change => change_row(change)),
+  )
+}
+
+fn change_row(change: Change) -> List<Text> {
+  caveat = if change.replay.is_estimate { " (estimated)" } else { "" }
+  [
+    change.earthquake,
+    change.city.name,
+    Int(change.city.population).with_commas(),
+    change.actual.name,
+    "{change.replay.outcome.name}{caveat}",
+  ]
+}
+
+fn totals_table(trial: Trial) -> Text {
+  var rows = Outcome.all.map(
+    outcome => totals_row(
+      outcome.name,
+      trial.actual.by_outcome[outcome],
+      trial.tried.by_outcome[outcome],
+    )
+  )
+  rows.push(totals_row("unmatched alerts", trial.actual.unmatched, trial.tried.unmatched))
+  columns(
+    [
+      ("All earthquakes", :left),
+      ("Cities", :right),
+      ("Would be", :right),
+      ("People", :right),
+      ("Would be", :right),
+    ],
+    rows,
+  )
+}
+
+fn totals_row(title: Str, actual: Tally, tried: Tally) -> List<Text> {
+  [
+    title,
+    actual.cities.with_commas(),
+    tried.cities.with_commas(),
+    actual.people.with_commas(),
+    tried.people.with_commas(),
   ]
 }

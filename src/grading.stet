@@ -35,6 +35,14 @@ fn Notice.understates(self, shaking: Shaking?, criteria: Criteria) -> Bool {
 }
 
 pub fn Notice.is_adequate(self, shaking: Shaking?, criteria: Criteria) -> Bool {
+  // The claims below lean on this function, so they'd share a slip in it.
+  claim result
+    == (@forecast >= criteria.alert_threshold
+      and not (shaking is some(recorded)
+        and recorded.peak >= criteria.strong_shaking
+        and criteria.max_underestimate is some(allowed)
+        and @forecast < recorded.peak - allowed))
+
   @is_warning(criteria) and not @understates(shaking, criteria)
 }
 

@@ -46,6 +46,14 @@ test "an empty intensity is no data, and not a zero" {
   expect records == doublet()
 }
 
+test "an empty delivery time is a revision that didn't arrive" {
+  var records = doublet()
+  send(edit records, "A", 0s, "Puebla", notice(1, 5s, 5, none))
+  before = copy records
+  add(edit records, :deliveries, "alert,revision,city,delivered\nA,1,Puebla,")
+  expect records == before
+}
+
 test "a sheet needs its header, but no rows" {
   expect refusal(:cities, "city,population") == "accepted"
   expect refusal(:cities, each("", "León,5")) == "the header has no column city"

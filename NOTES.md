@@ -29,6 +29,7 @@
 - Under another threshold, a lost warning stays lost. If a city was due a warning for an earthquake and nothing reached it, no delivery is assumed.
 - Several rows of shaking for a city give their highest intensity and their earliest onset. Several deliveries of a revision give the earliest. Any other repeated row is refused.
 - A row of shaking with an empty intensity is no data.
+- A row with an empty intensity or delivery time is checked like any other. Its city and earthquake have to be listed, and a delivery needs that revision's forecast for the city.
 - City names ignore case and Unicode form, but not accents. Ids of alerts and earthquakes are exact.
 - Every CSV file is UTF-8 and needs its header. Extra columns are ignored, but an unknown criterion is refused.
 - An intensity has at most nine decimal places, and a city at most 4,294,967,295 people.

@@ -47,7 +47,7 @@ pub fn send(edit records: Records, alert: Str, origin: Duration, city: Str, sent
   id = RevisionId { alert, number: sent.revision }
   records.add_revision(id, Estimate { issued: sent.issued, source: coast(origin) })
   records.add_forecast(id, city, sent.forecast)
-  if sent.delivered is some(delivered) { records.add_delivery(id, city, delivered) }
+  records.add_delivery(id, city, sent.delivered)
 }
 
 // Three cities, and two earthquakes ten seconds apart that are added out of order.

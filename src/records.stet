@@ -60,10 +60,12 @@ pub fn Records.find_city(self, name: Str) -> CityKey {
   key
 }
 
-// A city with several stations gets their highest peak and their earliest onset.
-pub fn Records.add_shaking(edit self, earthquake_id: Str, city: Str, shaking: Shaking) {
+// A city with several stations gets their highest peak and their earliest onset. A station that
+// recorded nothing adds nothing, but its city and earthquake still have to be listed.
+pub fn Records.add_shaking(edit self, earthquake_id: Str, city: Str, recorded: Shaking?) {
   key = @find_city(city)
   edit earthquake = @earthquakes.get(earthquake_id) else fail Problem.unknown_earthquake
+  shaking = recorded else return
   if shaking.onset is some(onset) and onset < earthquake.source.origin {
     fail Problem.shook_before_origin
   }
@@ -85,11 +87,13 @@ pub fn Records.add_forecast(edit self, id: RevisionId, city: Str, forecast: Inte
   }
 }
 
-// If a revision reached a city by several channels, the earliest counts.
-pub fn Records.add_delivery(edit self, id: RevisionId, city: Str, delivered: Moment) {
+// If a revision reached a city by several channels, the earliest counts. A delivery that never
+// arrived adds nothing, but it still has to be of a listed forecast.
+pub fn Records.add_delivery(edit self, id: RevisionId, city: Str, arrived: Moment?) {
   key = @find_city(city)
   edit revision = @revisions.get(id) else fail Problem.unknown_revision
   edit notice = revision.notices.get(key) else fail Problem.unknown_forecast
+  delivered = arrived else return
   if delivered < notice.issued { fail Problem.delivered_before_issued }
   notice.delivered = earliest(notice.delivered, delivered)
 }

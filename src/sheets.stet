@@ -101,14 +101,14 @@ fn add_row(edit records: Records, sheet: Sheet, reader: csv.Reader) {
     :deliveries => {
       row = reader.decode<DeliveryRow>(options)
       id = RevisionId { alert: row.alert, number: row.revision }
-      if row.delivered is some(delivered) { records.add_delivery(id, row.city, delivered) }
+      records.add_delivery(id, row.city, row.delivered)
     }
     :shaking => {
       row = reader.decode<ShakingRow>(options)
 
       // An empty cell is a station that recorded nothing. As a zero, it could make a false alarm.
-      peak = row.intensity else return
-      records.add_shaking(row.earthquake, row.city, Shaking { peak, onset: row.onset })
+      shaking = row.intensity.map(peak => Shaking { peak, onset: row.onset })
+      records.add_shaking(row.earthquake, row.city, shaking)
     }
   }
 }

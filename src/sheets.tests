@@ -2,6 +2,7 @@ import ./helpers { doublet, notice, send, shook }
 
 fn refusal(sheet: Sheet, text: Str) -> Text {
   var records = doublet()
+  send(edit records, "A", 0s, "Puebla", notice(1, 5s, 5, none))
   add(edit records, sheet, text) catch e { return "{e}" }
   "accepted"
 }
@@ -52,6 +53,24 @@ test "an empty delivery time is a revision that didn't arrive" {
   before = copy records
   add(edit records, :deliveries, "alert,revision,city,delivered\nA,1,Puebla,")
   expect records == before
+}
+
+test "a row of shaking names what's listed, even if it has no data" {
+  header = "earthquake,city,intensity,onset"
+  rest = each(",", "6,")
+  expect refusal(:shaking, "{header}\nnosuch,Nowhere,{rest}") == "this city isn't listed, on line 2"
+  expect refusal(:shaking, "{header}\nnosuch,Puebla,{rest}")
+    == "this earthquake isn't listed, on line 2"
+}
+
+test "a delivery names what's listed, even if it has no time" {
+  header = "alert,revision,city,delivered"
+  time = each("", "2026-03-01T12:00:06Z")
+  expect refusal(:deliveries, "{header}\nZ,9,Nowhere,{time}") == "this city isn't listed, on line 2"
+  expect refusal(:deliveries, "{header}\nZ,9,Puebla,{time}")
+    == "this revision isn't listed, on line 2"
+  expect refusal(:deliveries, "{header}\nA,1,Toluca,{time}")
+    == "this revision has no forecast for this city, on line 2"
 }
 
 test "a sheet needs its header, but no rows" {

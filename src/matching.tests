@@ -37,6 +37,14 @@ test "two earthquakes seconds apart each get their own alert" {
   expect matched([estimate(14s, 4s, 0.19)], catalog) == [1]
 }
 
+test "each error counts as a share of its own limit" {
+  // The first is 6 s off, and the second is 55.6 km off.
+  catalog = [source(0s, 0.0), source(6s, 0.5)]
+  (match_window, match_km, best) = each((15s, 100.0, 0), (15s, 200.0, 1), (10s, 100.0, 1))
+  criteria = Criteria { ..usual, match_window, match_km }
+  expect match_alert([estimate(10s, 6s, 0.0)], catalog, criteria)[0].earthquake == Size(best)
+}
+
 test "a tie goes to the earlier earthquake, whatever the catalog's order" {
   expect matched([estimate(10s, 4s, 0.0)], [source(0s, 0.0), source(8s, 0.0)]) == [0]
   expect matched([estimate(10s, 4s, 0.0)], [source(8s, 0.0), source(0s, 0.0)]) == [1]

@@ -30,3 +30,25 @@ test "only a warning that arrived has warned a city" {
   warned = review.unmatched.flat_map(entry => review.cities_warned_by(entry))
   expect warned == [City { name: "Toluca", population: 3 }]
 }
+
+test "an alert's highest number decides for it, even if that wasn't issued last" {
+  var records = doublet()
+  send(edit records, "A", 9s, "Puebla", notice(10, 12s, 5, 13s))
+  send(edit records, "A", 1s, "Puebla", notice(9, 14s, 5, 15s))
+
+  review = Review(records, usual)
+  expect review.events.map(event => names(event.entries)) == [[], ["A10", "A9"]]
+}
+
+test "revisions are listed by time of issue, then alert, then number, matched or not" {
+  var records = doublet()
+  origin = each(0s, 1h)
+  send(edit records, "D", origin, "Puebla", notice(1, 2h, 5, none))
+  send(edit records, "C", origin, "Puebla", notice(3, 2h, 5, none))
+  send(edit records, "C", origin, "Puebla", notice(2, 2h, 5, none))
+  send(edit records, "D", origin, "Puebla", notice(4, 1h, 5, none))
+
+  review = Review(records, usual)
+  listed = if origin == 0s { review.events[0].entries } else { review.unmatched }
+  expect names(listed) == ["D4", "C2", "C3", "D1"]
+}

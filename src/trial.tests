@@ -1,3 +1,4 @@
+import ./criteria { Criteria }
 import ./helpers { doublet, notice, send, shook, usual }
 import ./records { Records }
 
@@ -19,6 +20,21 @@ test "a city's own median delay is assumed, or the default if it has none" {
   trial = Trial(Review(records, usual), 3)
   expect trial.changes.map(change => "{change.city.name} {change.actual} {change.replay.outcome}")
     == ["Puebla missed late", "Toluca missed timely"]
+}
+
+test "the default delay decides for a city with no deliveries" {
+  (default_delivery, outcome) = each((5s, Outcome.timely), (5s + 1us, Outcome.late))
+  trial = Trial(Review(held_back(), Criteria { ..usual, default_delivery }), 3)
+  expect trial.changes.map(change => change.replay.outcome) == [outcome, outcome]
+}
+
+test "the delivery of an unmatched revision counts toward a city's usual delay" {
+  var records = held_back()
+  send(edit records, "C", 1h, "Puebla", notice(1, 1h, 5, 1h + 6s))
+
+  trial = Trial(Review(records, usual), 3)
+  expect trial.changes.map(change => "{change.city.name} {change.replay.outcome}")
+    == ["Puebla late", "Toluca timely"]
 }
 
 test "the totals count each city once for each earthquake" {

@@ -1,7 +1,13 @@
 // Compares the library with a plain model of NOTES.md, on closely spaced earthquakes. Unlike the
 // one in model.tests, this model works out for itself which earthquake each revision was about.
+import ./card { Card, Tally }
+import ./criteria { Level }
+import ./delays { Cause }
+import ./grading { Outcome }
+import ./helpers { at }
 import ./review { Entry }
-import ./worlds { Quake, Sent, Start, World, meters_per_step, worlds }
+import ./trial { Trial }
+import ./worlds { Alert, Quake, Sent, Start, Town, World, meters_per_step, strong, worlds }
 
 fn World.start(self, quake: Quake) -> Start { @starts[Int(quake)] }
 fn World.catalog(self) -> List<Quake> { Quake.all.sorted_by(quake => @start(quake).origin) }
@@ -58,14 +64,175 @@ test "revisions are filed as the model files them" (seed: Int) {
     review = world.review()
     expect listing(review.unmatched) == world.listing(none)
     expect review.events.size == Quake.all.size
-    for at, quake in world.catalog() {
-      event = review.events[at]
+    for index, quake in world.catalog() {
+      event = review.events[index]
       expect event.earthquake.id == quake.name
       expect listing(event.entries) == world.listing(quake)
 
       doubtful = world.filed_under(quake).filter(sent => world.fitting(sent) != [quake])
       expect event.doubtful_entries().map(entry => entry.id.number)
         == doubtful.map(sent => sent.number)
+    }
+  }
+}
+
+data Message { issued: Int, strength: Int, arrived: Int? }
+
+// One town in one earthquake.
+data Case { messages: List<Message>, peak: Int?, onset: Int? }
+
+fn messages(revisions: [Sent], town: Town) -> List<Message> {
+  revisions.filter_map(sent => {
+    forecast = try sent.forecasts.first_where(one => one.town == town)
+    arrived = forecast.delay.map(delay => sent.issued + delay)
+    Message { issued: sent.issued, strength: forecast.strength, arrived }
+  })
+}
+
+fn World.case(self, quake: Quake, town: Town) -> Case {
+  stations = @stations.filter(station => station.quake == quake and station.town == town)
+  Case {
+    messages: messages(@filed_under(quake), town),
+    peak: stations.map(station => Int(station.peak)).max(),
+    onset: stations.filter_map(station => station.onset).min(),
+  }
+}
+
+fn World.adequate(self, case: Case, threshold: Int) -> List<Message> {
+  var least = threshold
+  if case.peak is some(peak) and peak >= strong and @rules.max_underestimate is some(allowed) {
+    least = max(least, peak - allowed)
+  }
+
+  case.messages.filter(message => message.strength >= least)
+}
+
+fn World.is_early(self, second: Int, case: Case) -> Bool {
+  case.onset is some(onset) and second + max(@rules.min_lead, 1) <= onset
+}
+
+fn World.outcome(self, case: Case, threshold: Int) -> Outcome {
+  peak = case.peak else return :unverified
+  arrivals = @adequate(case, threshold).filter_map(message => message.arrived)
+  if peak < strong {
+    return if arrivals.is_empty() { :quiet } else { :unnecessary }
+  }
+
+  if arrivals.is_empty() { return :missed }
+  if case.onset is none { return :unverified }
+  if arrivals.any(second => @is_early(second, case)) { :timely } else { :late }
+}
+
+fn World.cause(self, case: Case) -> Cause? {
+  adequate = @adequate(case, @rules.threshold)
+  match @outcome(case, @rules.threshold) {
+    :late if adequate.any(message => @is_early(message.issued, case)) => :slow_delivery
+    :late => :slow_detection
+    :missed if case.messages.is_empty() => :no_forecast
+    :missed if adequate.is_empty() => :underestimated
+    :missed => :not_delivered
+    else => none
+  }
+}
+
+fn between(from: Int?, to: Int?) -> Duration? { ((try to) - (try from)) * 1s }
+
+test "every column of every card matches the model" (seed: Int) {
+  for world in worlds(seed) {
+    review = world.review()
+    for index, quake in world.catalog() {
+      grades = Card(review, review.events[index]).grades
+      for town in Town.all {
+        grade = grades[Int(town)]
+        case = world.case(quake, town)
+        adequate = world.adequate(case, world.rules.threshold)
+        issued = adequate.map(message => message.issued).min()
+        arrived = adequate.filter_map(message => message.arrived).min()
+        is_strong = case.peak is some(peak) and peak >= strong
+
+        expect grade.outcome == world.outcome(case, world.rules.threshold)
+        expect grade.cause == world.cause(case)
+        expect grade.shaking?.peak == case.peak.map(peak => Level(peak))
+        expect grade.first_warning?.delivered == arrived.map(second => at(second * 1s))
+        expect grade.delays?.detection == between(world.start(quake).origin, issued)
+        expect grade.delays?.delivery == between(issued, arrived)
+        expect grade.lead == if is_strong { between(arrived, case.onset) } else { none }
+      }
+    }
+  }
+}
+
+fn World.usual_delay(self, town: Town) -> Int {
+  delays = messages(@sent, town).filter_map(one => one.arrived.map(second => second - one.issued))
+
+  // The median is the least delay that more than half of them are within.
+  delays.filter(delay => 2 * delays.count(other => other <= delay) > delays.size).min()
+    else @rules.default_delay
+}
+
+// Returns the messages as they'd have been if the network had held none back.
+fn World.all_sent(self, town: Town, real: [Message]) -> List<Message> {
+  was_due = real.any(message => message.strength >= @rules.threshold)
+  if was_due and real.all(message => message.arrived is none) { return copy real }
+  real.map(message => if message.strength >= @rules.threshold {
+    message
+  } else {
+    Message { ..message, arrived: message.arrived else message.issued + @usual_delay(town) }
+  })
+}
+
+fn World.warned_of_nothing(self, threshold: Int) -> Tally {
+  var towns = List<Town>()
+  for alert in Alert.all {
+    unmatched = @filed_under(none).filter(sent => sent.alert == alert)
+    towns += Town.all.filter(town => {
+      @all_sent(town, messages(unmatched, town))
+        .any(message => message.strength >= threshold and message.arrived is not none)
+    })
+  }
+
+  tally(towns)
+}
+
+fn tally(towns: [Town]) -> Tally {
+  Tally { cities: towns.size, people: towns.sum(town => Int(town.population)) }
+}
+
+data Retried { quake: Quake, town: Town, actual: Outcome, tried: Outcome, is_estimate: Bool }
+
+fn World.retried(self, threshold: Int) -> List<Retried> {
+  @catalog().flat_map(quake => Town.all.map(town => {
+    case = @case(quake, town)
+    actual = @outcome(case, @rules.threshold)
+    tried = @outcome(Case { ..case, messages: @all_sent(town, case.messages) }, threshold)
+    Retried { quake, town, actual, tried, is_estimate: tried != @outcome(case, threshold) }
+  }))
+}
+
+test "a lower, equal or higher threshold does what the model says" (seed: Int) {
+  for world in worlds(seed) {
+    review = world.review()
+    for threshold in 3..=7 {
+      trial = Trial(review, Level(threshold))
+      rows = world.retried(threshold)
+      changed = rows.filter(row => row.tried != row.actual)
+      expect trial.changes.size == changed.size
+      for index, row in changed {
+        change = trial.changes[index]
+        expect change.earthquake == row.quake.name and change.city.name == row.town.name
+        expect change.actual == row.actual and change.replay.outcome == row.tried
+        expect change.replay.is_estimate == row.is_estimate
+      }
+
+      for outcome in Outcome.all {
+        expect trial.actual.by_outcome[outcome]
+          == tally(rows.filter(row => row.actual == outcome).map(row => row.town))
+        expect trial.tried.by_outcome[outcome]
+          == tally(rows.filter(row => row.tried == outcome).map(row => row.town))
+      }
+
+      expect trial.actual.unmatched == world.warned_of_nothing(world.rules.threshold)
+      expect trial.tried.unmatched == world.warned_of_nothing(threshold)
     }
   }
 }

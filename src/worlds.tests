@@ -97,7 +97,7 @@ pub fn World.draw(edit rng: random.Rng) -> World {
 // Each seed gives many worlds, since most of the rules only decide anything in a few.
 pub fn worlds(seed: Int) -> List<World> {
   var rng = random.new(seed)
-  List.filled_by(20, _ => World.draw(edit rng))
+  List.filled_by(200, _ => World.draw(edit rng))
 }
 
 fn Start.source(self) -> Source {

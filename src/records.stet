@@ -20,6 +20,53 @@ pub type Records {
   pub readonly earthquakes: Map<Text, Earthquake> = Map(),
   pub readonly revisions: Map<RevisionId, Revision> = Map(),
 }
+  claim every id, earthquake in @earthquakes { earthquake.id == id }
+
+  // Shaking is in a listed city, and doesn't begin before its earthquake.
+  claim every _, earthquake in @earthquakes {
+    every city, shaking in earthquake.shaking {
+      @cities.has(city) and not (shaking.onset is some(onset) and onset < earthquake.source.origin)
+    }
+  }
+
+  // A notice is for a listed city, and has its own revision's name and time of issue.
+  claim every id, revision in @revisions {
+    every city, notice in revision.notices {
+      @cities.has(city)
+        and notice.alert == id.alert
+        and notice.revision == id.number
+        and notice.issued == revision.estimate.issued
+    }
+  }
+
+  // Nothing that's added later lowers a city's peak, or delays its onset.
+  claim every method {
+    every id, earthquake in old @earthquakes {
+      every city, known in earthquake.shaking { covers(@shaking(id, city), known) }
+    }
+  }
+
+// Returns whether `merged` is at least as strong as `station`, and began no later.
+spec fn covers(merged: Shaking?, station: Shaking) -> Bool {
+  shaking = merged else return false
+  shaking.peak >= station.peak and is_no_later(shaking.onset, station.onset)
+}
+
+// An unknown time counts as later than any other.
+spec fn is_no_later(first: Moment?, second: Moment?) -> Bool {
+  other = second else return true
+  first is some(at) and at <= other
+}
+
+spec fn Records.shaking(self, earthquake_id: Text, city: CityKey) -> Shaking? {
+  earthquake = try @earthquakes.get(earthquake_id)
+  earthquake.shaking.get(city)
+}
+
+spec fn Records.notice(self, id: RevisionId, city: CityKey) -> Notice? {
+  revision = try @revisions.get(id)
+  revision.notices.get(city)
+}
 
 pub table Problem         | message: Str {
   repeated_city           | "this city is already listed"
@@ -38,6 +85,9 @@ pub fn Records.new() -> Records { Records {} }
 
 pub fn Records.add_city(edit self, name: Str, population: u32) {
   claim fails == (old @cities).has(city_key(name))
+  claim if succeeds {
+    @cities.values() == (old @cities).values() + [City { name, population }]
+  }
 
   key = city_key(name)
   if @cities.has(key) { fail Problem.repeated_city }
@@ -45,11 +95,25 @@ pub fn Records.add_city(edit self, name: Str, population: u32) {
 }
 
 pub fn Records.add_earthquake(edit self, id: Str, source: Source) {
+  claim fails == (old @earthquakes).has(id)
+  claim if succeeds {
+    @earthquakes.get(id) is some(added)
+      and identical(added.source, source)
+      and added.shaking.is_empty()
+  }
+
   if @earthquakes.has(id) { fail Problem.repeated_earthquake }
   @earthquakes[id] = Earthquake { id, source }
 }
 
 pub fn Records.add_revision(edit self, id: RevisionId, estimate: Estimate) {
+  claim fails == (old @revisions).has(id)
+  claim if succeeds {
+    @revisions.get(id) is some(added)
+      and identical(added.estimate, estimate)
+      and added.notices.is_empty()
+  }
+
   if @revisions.has(id) { fail Problem.repeated_revision }
   @revisions[id] = Revision { estimate }
 }
@@ -63,6 +127,29 @@ pub fn Records.find_city(self, name: Str) -> CityKey {
 // A city with several stations gets their highest peak and their earliest onset. A station that
 // recorded nothing adds nothing, but its city and earthquake still have to be listed.
 pub fn Records.add_shaking(edit self, earthquake_id: Str, city: Str, recorded: Shaking?) {
+  spec before = (old self).shaking(earthquake_id, city_key(city))
+
+  claim succeeds
+    == (@cities.has(city_key(city))
+      and (old @earthquakes).get(earthquake_id) is some(earthquake)
+      and not (recorded?.onset is some(onset) and onset < earthquake.source.origin))
+
+  // The city's shaking now covers this station's, and each part is either this one's or as it was.
+  claim if succeeds and recorded is some(station) {
+    @shaking(earthquake_id, city_key(city)) is some(merged)
+      and covers(merged, station)
+      and (merged.peak == station.peak or merged.peak == before?.peak)
+      and (merged.onset == station.onset or merged.onset == before?.onset)
+  }
+
+  // No other city or earthquake gets any data, and an empty row gives none.
+  claim every id: Text {
+    every other: CityKey {
+      (succeeds and recorded is not none and id == earthquake_id and other == city_key(city))
+        or @shaking(id, other) == (old self).shaking(id, other)
+    }
+  }
+
   key = @find_city(city)
   edit earthquake = @earthquakes.get(earthquake_id) else fail Problem.unknown_earthquake
   shaking = recorded else return
@@ -76,6 +163,23 @@ pub fn Records.add_shaking(edit self, earthquake_id: Str, city: Str, recorded: S
 }
 
 pub fn Records.add_forecast(edit self, id: RevisionId, city: Str, forecast: Intensity) {
+  claim succeeds
+    == (@cities.has(city_key(city))
+      and (old @revisions).has(id)
+      and (old self).notice(id, city_key(city)) is none)
+  claim if succeeds {
+    @notice(id, city_key(city)) is some(added)
+      and added.forecast == forecast
+      and added.delivered is none
+  }
+
+  claim every other_id: RevisionId {
+    every other: CityKey {
+      (succeeds and other_id == id and other == city_key(city))
+        or @notice(other_id, other) == (old self).notice(other_id, other)
+    }
+  }
+
   key = @find_city(city)
   edit revision = @revisions.get(id) else fail Problem.unknown_revision
   if revision.notices.has(key) { fail Problem.repeated_forecast }
@@ -90,6 +194,24 @@ pub fn Records.add_forecast(edit self, id: RevisionId, city: Str, forecast: Inte
 // If a revision reached a city by several channels, the earliest counts. A delivery that never
 // arrived adds nothing, but it still has to be of a listed forecast.
 pub fn Records.add_delivery(edit self, id: RevisionId, city: Str, arrived: Moment?) {
+  spec before = (old self).notice(id, city_key(city))
+
+  claim succeeds == (before is some(known) and not (arrived is some(at) and at < known.issued))
+  claim if succeeds {
+    @notice(id, city_key(city)) is some(after)
+      and after.forecast == before?.forecast
+      and is_no_later(after.delivered, arrived)
+      and is_no_later(after.delivered, before?.delivered)
+      and (after.delivered == arrived or after.delivered == before?.delivered)
+  }
+
+  claim every other_id: RevisionId {
+    every other: CityKey {
+      (succeeds and other_id == id and other == city_key(city))
+        or @notice(other_id, other) == (old self).notice(other_id, other)
+    }
+  }
+
   key = @find_city(city)
   edit revision = @revisions.get(id) else fail Problem.unknown_revision
   edit notice = revision.notices.get(key) else fail Problem.unknown_forecast

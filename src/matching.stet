@@ -23,7 +23,14 @@ fn distance_km(a: Source, b: Source) -> F64 {
   2.0 * earth_radius_km * min(north * north + narrowing * east * east, 1.0).sqrt().asin()
 }
 
-fn Estimate.fits(self, earthquake: Source, criteria: Criteria) -> Bool {
+pub fn Estimate.fits(self, earthquake: Source, criteria: Criteria) -> Bool {
+  // The claims about matching lean on this function, so they'd share a slip in it.
+  claim result
+    == (earthquake.origin <= @issued
+      and @source.origin - earthquake.origin <= criteria.match_window
+      and earthquake.origin - @source.origin <= criteria.match_window
+      and distance_km(@source, earthquake) <= criteria.match_km)
+
   earthquake.origin <= @issued
     and (@source.origin - earthquake.origin).abs() <= criteria.match_window
     and distance_km(@source, earthquake) <= criteria.match_km
@@ -38,6 +45,7 @@ fn Estimate.misfit(self, earthquake: Source, criteria: Criteria) -> F64 {
 
 fn Estimate.candidates(self, catalog: [Source], criteria: Criteria) -> List<Size> {
   claim every index in result { index < catalog.size and catalog[index].origin <= @issued }
+  claim every index, earthquake in catalog { result.has(index) == @fits(earthquake, criteria) }
 
   var found = List<Size>()
   for index, earthquake in catalog {
@@ -48,6 +56,12 @@ fn Estimate.candidates(self, catalog: [Source], criteria: Criteria) -> List<Size
 }
 
 fn Estimate.best_fit(self, catalog: [Source], criteria: Criteria) -> Size? {
+  claim if result is some(index) {
+    index < catalog.size and @fits(catalog[index], criteria)
+  } else {
+    every earthquake in catalog { not @fits(earthquake, criteria) }
+  }
+
   @candidates(catalog, criteria)
     .min_by(index => (@misfit(catalog[index], criteria), catalog[index].origin))
 }
@@ -61,6 +75,12 @@ fn match_revision(
 ) -> Match {
   claim if result.earthquake is some(index) {
     index < catalog.size and catalog[index].origin <= revision.issued
+  }
+
+  claim if any earthquake in catalog { revision.fits(earthquake, criteria) } {
+    result.earthquake is some(index) and revision.fits(catalog[index], criteria)
+  } else {
+    result.earthquake is none or result.earthquake == subject
   }
 
   candidates = revision.candidates(catalog, criteria)
@@ -84,6 +104,20 @@ pub fn match_alert(revisions: [Estimate], catalog: [Source], criteria: Criteria)
   claim every at, found in result {
     if found.earthquake is some(index) {
       index < catalog.size and catalog[index].origin <= revisions[at].issued
+    }
+  }
+
+  // A revision that fits any earthquake is matched, and to one that it fits.
+  claim every at, revision in revisions {
+    if any earthquake in catalog { revision.fits(earthquake, criteria) } {
+      result[at].earthquake is some(index) and revision.fits(catalog[index], criteria)
+    }
+  }
+
+  // An alert gets no credit for an earthquake that none of its revisions fits.
+  claim every found in result {
+    if found.earthquake is some(index) {
+      any revision in revisions { revision.fits(catalog[index], criteria) }
     }
   }
 

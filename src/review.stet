@@ -1,7 +1,9 @@
 // Sorts the network's revisions under their earthquakes. Every report starts from a Review.
+part placing
+
 import ./criteria { Criteria }
 import ./grading { Evidence }
-import ./matching
+import ./matching { Source }
 import ./records { City, CityKey, Earthquake, Records, Revision, RevisionId }
 
 // `candidates` has the id of each earthquake that the revision's own estimate fits.
@@ -19,32 +21,105 @@ pub type Review {
 
 pub fn Review.new(records: Records, criteria: Criteria) -> Review {
   claim identical(result.cities, records.cities)
+  claim identical(result.criteria, criteria)
   claim result.events.size == records.earthquakes.size
 
-  earthquakes = records.earthquakes.values().sorted_by(quake => (quake.source.origin, quake.id[..]))
-  catalog = earthquakes.map(earthquake => earthquake.source)
-  var events = earthquakes.map(earthquake => Event { earthquake }), unmatched = List<Entry>()
+  // Each earthquake has one event, with the shaking that was recorded for it.
+  claim every id, _ in records.earthquakes {
+    result.events.count(event => event.earthquake.id == id) == 1
+  }
 
-  for _, ids in records.revisions.keys().sorted_by(id => id.number).group_by(id => id.alert) {
-    estimates = ids.map(id => records.revisions[id].estimate)
-    for at, found in matching.match_alert(estimates, catalog, criteria) {
-      candidates = found.candidates.map(index => earthquakes[index].id)
-      entry = Entry { id: ids[at], revision: records.revisions[ids[at]], candidates }
-      if found.earthquake is some(index) {
-        events[index].entries.push(entry)
-      } else {
-        unmatched.push(entry)
-      }
+  claim every event in result.events {
+    records.earthquakes.get(event.earthquake.id) is some(listed)
+      and identical(event.earthquake, listed)
+  }
+
+  // Each revision is filed exactly once, and nothing else is.
+  claim every id: RevisionId {
+    times_filed(id, result.events, result.unmatched)
+      == if records.revisions.has(id) { 1 } else { 0 }
+  }
+
+  // It's filed as it was recorded, and only left unmatched if it fits no earthquake.
+  claim are_filed_fairly(
+    result.events,
+    result.unmatched,
+    result.events.map(event => event.earthquake),
+    records,
+    criteria,
+  )
+
+  earthquakes = in_order_of_origin(records)
+  var events = earthquakes.map(earthquake => Event { earthquake }), unmatched = List<Entry>()
+  placements = place_revisions(records, earthquakes, criteria)
+  spec all = placements
+  for at, placement in take placements {
+    invariant identical(events.map(event => event.earthquake), earthquakes)
+    invariant every id: RevisionId {
+      times_filed(id, events, unmatched) == all[..at].count(done => done.entry.id == id)
+    }
+
+    invariant are_filed_fairly(events, unmatched, earthquakes, records, criteria)
+
+    if placement.earthquake is some(index) {
+      events[index].entries.push(placement.entry)
+    } else {
+      unmatched.push(placement.entry)
     }
   }
 
-  for edit event in events { sort_by_issue(edit event.entries) }
-  sort_by_issue(edit unmatched)
   Review { criteria, cities: records.cities, events, unmatched }
 }
 
-fn sort_by_issue(edit entries: List<Entry>) {
-  entries.sort_by(entry => (entry.revision.estimate.issued, entry.id.alert[..], entry.id.number))
+spec fn times_filed(id: RevisionId, events: [Event], unmatched: [Entry]) -> Int {
+  events.sum(event => event.entries.count(entry => entry.id == id))
+    + unmatched.count(entry => entry.id == id)
+}
+
+spec fn are_filed_fairly(
+  events: [Event],
+  unmatched: [Entry],
+  earthquakes: [Earthquake],
+  records: Records,
+  criteria: Criteria,
+) -> Bool {
+  (every event in events {
+    every entry in event.entries {
+      entry.is_from(records) and entry.may_go_under(event.earthquake, earthquakes, criteria)
+    }
+  })
+    and every entry in unmatched {
+      entry.is_from(records) and entry.fits_none(earthquakes, criteria)
+    }
+}
+
+spec fn Entry.is_from(self, records: Records) -> Bool {
+  records.revisions.get(@id) is some(recorded) and identical(@revision, recorded)
+}
+
+spec fn Entry.fits_none(self, earthquakes: [Earthquake], criteria: Criteria) -> Bool {
+  every earthquake in earthquakes { not @revision.estimate.fits(earthquake.source, criteria) }
+}
+
+// The earthquake has to have begun, and the revision has to fit it if it fits any.
+spec fn Entry.may_go_under(
+  self,
+  earthquake: Earthquake,
+  earthquakes: [Earthquake],
+  criteria: Criteria,
+) -> Bool {
+  earthquake.source.origin <= @revision.estimate.issued
+    and (@revision.estimate.fits(earthquake.source, criteria) or @fits_none(earthquakes, criteria))
+}
+
+fn in_order_of_origin(records: Records) -> List<Earthquake> {
+  claim result.size == records.earthquakes.size
+  claim every id, _ in records.earthquakes { result.count(quake => quake.id == id) == 1 }
+  claim every quake in result {
+    records.earthquakes.get(quake.id) is some(listed) and identical(quake, listed)
+  }
+
+  records.earthquakes.values().sorted_by(quake => (quake.source.origin, quake.id[..]))
 }
 
 pub fn Event.evidence(self, city: CityKey) -> Evidence {

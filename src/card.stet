@@ -24,6 +24,12 @@ pub fn Tally.add(edit self, city: City) {
 }
 
 pub fn Grade.new(city: City, evidence: Evidence, criteria: Criteria) -> Grade {
+  claim result.city == city and result.shaking == evidence.shaking
+  claim result.outcome == evidence.outcome(criteria)
+  claim result.first_warning == evidence.first_warning(criteria)
+  claim result.delays == delays.split(evidence, criteria)
+  claim result.cause == delays.cause(evidence, criteria)
+
   Grade {
     city,
     outcome: evidence.outcome(criteria),
@@ -38,6 +44,11 @@ pub fn Grade.new(city: City, evidence: Evidence, criteria: Criteria) -> Grade {
 pub fn Card.new(review: Review, event: Event) -> Card {
   // Every city has one grade.
   claim result.grades.map(grade => grade.city) == review.cities.values()
+
+  // It's the grade that the city's own evidence earns, under the review's criteria.
+  claim every at, key in review.cities.keys() {
+    result.grades[at] == Grade(review.cities[key], event.evidence(key), review.criteria)
+  }
 
   claim every at, key in review.cities.keys() {
     if not event.earthquake.shaking.has(key) { result.grades[at].outcome is :unverified }
@@ -57,6 +68,11 @@ pub fn Card.new(review: Review, event: Event) -> Card {
 }
 
 pub fn Card.tally(self, outcome: Outcome) -> Tally {
+  spec graded = @grades.filter(grade => grade.outcome == outcome)
+
+  claim result.cities == graded.size
+  claim result.people == graded.sum(grade => grade.city.population)
+
   Tally {
     cities: @grades.count(grade => grade.outcome == outcome),
     people: @grades.sum(grade => if grade.outcome == outcome {

@@ -123,6 +123,18 @@ fn in_order_of_origin(records: Records) -> List<Earthquake> {
 }
 
 pub fn Event.evidence(self, city: CityKey) -> Evidence {
+  claim result.origin == @earthquake.source.origin
+  claim result.shaking == @earthquake.shaking.get(city)
+
+  // It has the city's notice from each of the event's revisions, and no others.
+  claim every entry in @entries {
+    if entry.revision.notices.get(city) is some(notice) { result.notices.has(notice) }
+  }
+
+  claim every notice in result.notices {
+    any entry in @entries { entry.revision.notices.get(city) == notice }
+  }
+
   Evidence {
     origin: @earthquake.source.origin,
     notices: @entries.filter_map(entry => entry.revision.notices.get(city)),

@@ -16,6 +16,23 @@ pub data Trial { threshold: Intensity, changes: List<Change>, actual: Totals, tr
 
 pub fn Trial.new(review: Review, threshold: Intensity) -> Trial {
   claim if threshold == review.criteria.alert_threshold { result.changes.is_empty() }
+  claim if threshold == review.criteria.alert_threshold { result.tried == result.actual }
+
+  // A lower threshold never takes a timely warning away.
+  claim if threshold <= review.criteria.alert_threshold {
+    (every change in result.changes { change.actual is not :timely })
+      and result.tried.people(:timely) >= result.actual.people(:timely)
+  }
+
+  // The totals differ by exactly the changes that are listed.
+  claim every outcome: Outcome {
+    result.tried.people(outcome)
+      == result.actual.people(outcome) + people_gained(result.changes, outcome)
+  }
+
+  // Either way, everyone is counted once for each earthquake.
+  claim result.actual.all_people() == review.events.size * population(review.cities.values())
+  claim result.tried.all_people() == result.actual.all_people()
 
   delays = usual_delays(review)
   var trial = Trial {
@@ -25,24 +42,80 @@ pub fn Trial.new(review: Review, threshold: Intensity) -> Trial {
     tried: starting_totals(review, threshold),
   }
 
-  for event in review.events {
+  for done, event in review.events {
+    invariant trial.is_consistent(review.criteria.alert_threshold, threshold)
+    invariant trial.actual.all_people() == done * population(review.cities.values())
+
+    spec var counted = 0
     for key, city in review.cities {
+      invariant trial.is_consistent(review.criteria.alert_threshold, threshold)
+      invariant 0 <= counted <= review.cities.size and counted + _rest.size() == review.cities.size
+      invariant trial.actual.all_people()
+        == done * population(review.cities.values()) + population(review.cities.values()[..counted])
+
+      spec counted += 1
       evidence = event.evidence(key)
       actual = evidence.outcome(review.criteria)
       delay = delays.get(key) else review.criteria.default_delivery
       replay = what_if.replay(evidence, review.criteria, threshold, delay)
-      trial.actual.by_outcome[actual].add(city)
-      trial.tried.by_outcome[replay.outcome].add(city)
-      if replay.outcome != actual {
-        trial.changes.push(Change { earthquake: event.earthquake.id, city, actual, replay })
-      }
+      trial.add(event.earthquake.id, city, actual, replay)
     }
   }
 
   trial
 }
 
+fn Trial.add(edit self, earthquake: Str, city: City, actual: Outcome, replay: Replay) {
+  claim @threshold == old @threshold
+  claim @actual.is_one_more_than(old @actual, actual, city)
+  claim @tried.is_one_more_than(old @tried, replay.outcome, city)
+  claim if identical(old @actual, old @tried) and replay.outcome == actual {
+    identical(@actual, @tried)
+  }
+
+  claim @changes
+    == if replay.outcome == actual {
+      old @changes
+    } else {
+      old @changes + [Change { earthquake, city, actual, replay }]
+    }
+
+  @actual.by_outcome[actual].add(city)
+  @tried.by_outcome[replay.outcome].add(city)
+  if replay.outcome != actual { @changes.push(Change { earthquake, city, actual, replay }) }
+}
+
+spec fn Totals.is_one_more_than(self, before: Totals, outcome: Outcome, city: City) -> Bool {
+  @all_people() == before.all_people() + city.population and every other: Outcome {
+    @people(other) == before.people(other) + if other == outcome { city.population } else { 0 }
+  }
+}
+
+spec fn population(cities: [City]) -> Int { cities.sum(city => city.population) }
+spec fn Totals.people(self, outcome: Outcome) -> Int { @by_outcome.get(outcome)?.people else 0 }
+spec fn Totals.all_people(self) -> Int { @by_outcome.values().sum(tally => tally.people) }
+
+// This is negative if more people left the outcome than joined it.
+spec fn people_gained(changes: [Change], outcome: Outcome) -> Int {
+  changes.sum(change => if change.replay.outcome == outcome { change.city.population } else { 0 })
+    - changes.sum(change => if change.actual == outcome { change.city.population } else { 0 })
+}
+
+spec fn Trial.is_consistent(self, real: Intensity, threshold: Intensity) -> Bool {
+  (threshold != real or (@changes.is_empty() and identical(@tried, @actual)))
+    and (threshold > real
+      or ((every change in @changes { change.actual is not :timely })
+        and @tried.people(:timely) >= @actual.people(:timely)))
+    and @tried.all_people() == @actual.all_people()
+    and every outcome: Outcome {
+      @tried.people(outcome) == @actual.people(outcome) + people_gained(@changes, outcome)
+    }
+}
+
 fn starting_totals(review: Review, threshold: Intensity) -> Totals {
+  claim result.all_people() == 0
+  claim every outcome: Outcome { result.people(outcome) == 0 }
+
   var unmatched = Tally {}
   for _, entries in review.unmatched.group_by(entry => entry.id.alert) {
     for key, city in review.cities {

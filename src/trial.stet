@@ -3,7 +3,7 @@ import ./card { Tally }
 import ./criteria { Intensity, Span }
 import ./grading { Outcome }
 import ./records { City, CityKey }
-import ./review { Entry, Review }
+import ./review { Entry, Event, Review }
 import ./what_if { Replay }
 
 pub data Change { earthquake: Text, city: City, actual: Outcome, replay: Replay }
@@ -34,6 +34,11 @@ pub fn Trial.new(review: Review, threshold: Intensity) -> Trial {
   claim result.actual.all_people() == review.events.size * population(review.cities.values())
   claim result.tried.all_people() == result.actual.all_people()
 
+  // It lists just the cities whose outcomes would have changed, each once and in order.
+  claim result.changes == review.events.flat_map(
+    event => changes_in(event, review.cities.keys(), review, usual_delays(review), threshold)
+  )
+
   delays = usual_delays(review)
   var trial = Trial {
     threshold,
@@ -46,6 +51,11 @@ pub fn Trial.new(review: Review, threshold: Intensity) -> Trial {
     invariant trial.is_consistent(review.criteria.alert_threshold, threshold)
     invariant trial.actual.all_people() == done * population(review.cities.values())
 
+    invariant trial.changes == review.events[..done].flat_map(
+      earlier => changes_in(earlier, review.cities.keys(), review, delays, threshold)
+    )
+
+    spec earlier_changes = trial.changes
     spec var counted = 0
     for key, city in review.cities {
       invariant trial.is_consistent(review.criteria.alert_threshold, threshold)
@@ -53,6 +63,11 @@ pub fn Trial.new(review: Review, threshold: Intensity) -> Trial {
       invariant trial.actual.all_people()
         == done * population(review.cities.values()) + population(review.cities.values()[..counted])
 
+      invariant trial.changes
+        == earlier_changes
+          + changes_in(event, review.cities.keys()[..counted], review, delays, threshold)
+
+      prove review.cities.keys()[counted] == key and review.cities.get(key) == city
       spec counted += 1
       evidence = event.evidence(key)
       actual = evidence.outcome(review.criteria)
@@ -89,6 +104,31 @@ spec fn Totals.is_one_more_than(self, before: Totals, outcome: Outcome, city: Ci
   @all_people() == before.all_people() + city.population and every other: Outcome {
     @people(other) == before.people(other) + if other == outcome { city.population } else { 0 }
   }
+}
+
+spec fn changes_in(
+  event: Event,
+  keys: [CityKey],
+  review: Review,
+  delays: Map<CityKey, Span>,
+  threshold: Intensity,
+) -> [Change] {
+  keys.filter_map(key => change_for(review, delays, threshold, event, key))
+}
+
+spec fn change_for(
+  review: Review,
+  delays: Map<CityKey, Span>,
+  threshold: Intensity,
+  event: Event,
+  key: CityKey,
+) -> Change? {
+  city = try review.cities.get(key)
+  actual = event.evidence(key).outcome(review.criteria)
+  delay = delays.get(key) else review.criteria.default_delivery
+  replay = what_if.replay(event.evidence(key), review.criteria, threshold, delay)
+  if replay.outcome == actual { return none }
+  Change { earthquake: event.earthquake.id, city, actual, replay }
 }
 
 spec fn population(cities: [City]) -> Int { cities.sum(city => city.population) }

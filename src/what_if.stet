@@ -27,6 +27,10 @@ pub fn replay(evidence: Evidence, criteria: Criteria, threshold: Intensity, dela
   spec actual = evidence.outcome(criteria)
 
   claim if threshold == criteria.alert_threshold { result.outcome == actual }
+  claim if not result.is_estimate {
+    result.outcome == evidence.outcome(Criteria { ..criteria, alert_threshold: threshold })
+  }
+
   claim if threshold >= criteria.alert_threshold { not result.is_estimate }
   claim if threshold <= criteria.alert_threshold and actual is :timely { result.outcome is :timely }
   claim if evidence.shaking is none { result.outcome is :unverified }
@@ -43,6 +47,19 @@ pub fn replay(evidence: Evidence, criteria: Criteria, threshold: Intensity, dela
 
   outcome = assumed.outcome(other)
   Replay { outcome, is_estimate: outcome != evidence.outcome(other) }
+}
+
+// This holds of any two thresholds, and not only if one of them is the real one.
+pub proof fn lower_stays_timely(
+  evidence: Evidence,
+  criteria: Criteria,
+  lower: Intensity,
+  higher: Intensity,
+  delay: Span,
+) {
+  claim if lower <= higher and replay(evidence, criteria, higher, delay).outcome is :timely {
+    replay(evidence, criteria, lower, delay).outcome is :timely
+  }
 }
 
 // Returns whether any of these notices would have reached their city as a warning.

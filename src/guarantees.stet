@@ -1,5 +1,5 @@
-// The rules of NOTES.md, stated from the records all the way to a card. Nothing here runs.
-import ./card { Card, Grade }
+// What a card's grades say about the records that it was made from. Nothing here runs.
+import ./card { Card }
 import ./criteria { Criteria }
 import ./grading { Notice, Shaking }
 import ./records { CityKey, Records, RevisionId }

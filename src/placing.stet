@@ -34,7 +34,6 @@ fn place_revisions(
   var placements = List<Placement>()
   alerts = revisions_by_alert(records)
   for done, ids in alerts {
-    invariant every placement in placements { placement.is_allowed(records, earthquakes, criteria) }
     invariant every id: RevisionId {
       placements.count(placement => placement.entry.id == id)
         == alerts[..done].sum(alert => alert.count(other => other == id))

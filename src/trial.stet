@@ -100,6 +100,42 @@ fn Trial.add(edit self, earthquake: Str, city: City, actual: Outcome, replay: Re
   if replay.outcome != actual { @changes.push(Change { earthquake, city, actual, replay }) }
 }
 
+fn starting_totals(review: Review, threshold: Intensity) -> Totals {
+  claim result.all_people() == 0
+  claim every outcome: Outcome { result.people(outcome) == 0 }
+
+  var unmatched = Tally {}
+  for _, entries in review.unmatched.group_by(entry => entry.id.alert) {
+    for key, city in review.cities {
+      notices = entries.filter_map(entry => entry.revision.notices.get(key))
+      if what_if.would_warn(notices, review.criteria, threshold) { unmatched.add(city) }
+    }
+  }
+
+  Totals { by_outcome: Map.of(Outcome.all, outcome => (outcome, Tally {})), unmatched }
+}
+
+// Returns the median delivery delay of each city that has any, or the slower of the middle two.
+fn usual_delays(review: Review) -> Map<CityKey, Span> {
+  var recorded = Map<CityKey, List<Span>>()
+  for event in review.events { collect_delays(event.entries, edit recorded) }
+  collect_delays(review.unmatched, edit recorded)
+
+  var medians = Map<CityKey, Span>()
+  for key, delays in recorded { medians[key] = delays.sorted()[delays.size / 2] }
+  medians
+}
+
+fn collect_delays(entries: [Entry], edit recorded: Map<CityKey, List<Span>>) {
+  for entry in entries {
+    for key, notice in entry.revision.notices {
+      if notice.delivered is some(at) { recorded.get_or_insert(key, []).push(at - notice.issued) }
+    }
+  }
+}
+
+// The rest is only for the claims.
+
 spec fn Totals.is_one_more_than(self, before: Totals, outcome: Outcome, city: City) -> Bool {
   @all_people() == before.all_people() + city.population and every other: Outcome {
     @people(other) == before.people(other) + if other == outcome { city.population } else { 0 }
@@ -141,6 +177,7 @@ spec fn people_gained(changes: [Change], outcome: Outcome) -> Int {
     - changes.sum(change => if change.actual == outcome { change.city.population } else { 0 })
 }
 
+// What holds of a trial so far, after each city. `real` is the threshold that was really used.
 spec fn Trial.is_consistent(self, real: Intensity, threshold: Intensity) -> Bool {
   (threshold != real or (@changes.is_empty() and identical(@tried, @actual)))
     and (threshold > real
@@ -150,38 +187,4 @@ spec fn Trial.is_consistent(self, real: Intensity, threshold: Intensity) -> Bool
     and every outcome: Outcome {
       @tried.people(outcome) == @actual.people(outcome) + people_gained(@changes, outcome)
     }
-}
-
-fn starting_totals(review: Review, threshold: Intensity) -> Totals {
-  claim result.all_people() == 0
-  claim every outcome: Outcome { result.people(outcome) == 0 }
-
-  var unmatched = Tally {}
-  for _, entries in review.unmatched.group_by(entry => entry.id.alert) {
-    for key, city in review.cities {
-      notices = entries.filter_map(entry => entry.revision.notices.get(key))
-      if what_if.would_warn(notices, review.criteria, threshold) { unmatched.add(city) }
-    }
-  }
-
-  Totals { by_outcome: Map.of(Outcome.all, outcome => (outcome, Tally {})), unmatched }
-}
-
-// Returns the median delivery delay of each city that has any, or the slower of the middle two.
-fn usual_delays(review: Review) -> Map<CityKey, Span> {
-  var recorded = Map<CityKey, List<Span>>()
-  for event in review.events { collect_delays(event.entries, edit recorded) }
-  collect_delays(review.unmatched, edit recorded)
-
-  var medians = Map<CityKey, Span>()
-  for key, delays in recorded { medians[key] = delays.sorted()[delays.size / 2] }
-  medians
-}
-
-fn collect_delays(entries: [Entry], edit recorded: Map<CityKey, List<Span>>) {
-  for entry in entries {
-    for key, notice in entry.revision.notices {
-      if notice.delivered is some(at) { recorded.get_or_insert(key, []).push(at - notice.issued) }
-    }
-  }
 }

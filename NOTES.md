@@ -21,11 +21,13 @@
 - A warning that arrives just as strong shaking begins is late, even if the criteria ask for no lead.
 - A forecast below the threshold is no warning, even if it was delivered.
 - A city that shook strongly and received no adequate warning is missed, even if its onset is unknown.
+- Of two adequate warnings that arrive together, the one issued first gets the credit.
 - When a warning is lost and a later one arrives, the wait between them counts as delivery.
-- A revision fits an earthquake that had begun when it was issued, and is within both match limits. The best fit has the least sum of the two errors, each as a share of its limit. A tie goes to the earlier earthquake.
+- A revision fits an earthquake that had begun when it was issued, and is within both match limits. The best fit has the least sum of the two errors, each as a share of its limit. A tie goes to the earlier earthquake, and then to the first by id.
 - An alert is about the best fit of its highest-numbered revision that fits any earthquake. Another revision goes to its own best fit only if it doesn't fit that one. One that fits nothing follows its alert, if that earthquake had begun.
 - The report says "Check" for a matched revision that fits several earthquakes, or none.
-- A city's usual delivery delay is the median of its recorded ones, or the slower of the middle two.
+- Earthquakes are listed by origin and then id. Revisions, matched or not, are listed by time of issue, then alert, then number.
+- A city's usual delivery delay is the median of its recorded ones, including those of unmatched revisions, or the slower of the middle two.
 - Under another threshold, a lost warning stays lost. If a city was due a warning for an earthquake and nothing reached it, no delivery is assumed.
 - Several rows of shaking for a city give their highest intensity and their earliest onset. Several deliveries of a revision give the earliest. Any other repeated row is refused.
 - A row of shaking with an empty intensity is no data.

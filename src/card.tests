@@ -26,3 +26,22 @@ test "one earthquake's warning and shaking don't count for the next" {
   outcomes = Card(review, review.events[1]).grades.map(grade => grade.outcome)
   expect outcomes == [:unverified, :missed, :unverified]
 }
+
+test "of two warnings that arrive together, the one issued first gets the credit" {
+  var records = doublet()
+  send(edit records, "A", 0s, "Puebla", notice(1, 6s, 5, 7s))
+  send(edit records, "B", 0s, "Puebla", notice(1, 5s, 5, 7s))
+
+  review = Review(records, usual)
+  expect Card(review, review.events[0]).grades[1].first_warning?.alert == "B"
+}
+
+test "a revision issued after the earliest station began to shake isn't timely" {
+  var records = doublet()
+  send(edit records, "A", 0s, "Puebla", notice(1, 8s, 6, 9s))
+  onsets = each([7s, 30s], [30s, 7s])
+  for onset in onsets { records.add_shaking("first", "Puebla", shook(6, onset)) }
+
+  review = Review(records, usual)
+  expect Card(review, review.events[0]).grades[1].outcome == :late
+}

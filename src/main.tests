@@ -1,5 +1,5 @@
 // These tests run the real main on a simulated machine that has the example folder.
-import server/scenarios { CommandResult, run_command, start_command, write_file }
+import server/scenarios { CommandResult, read_file, run_command, start_command, write_file }
 
 const example = embed "../example/"
 const expected_report: Str = embed "../test/expected/report.txt"
@@ -51,6 +51,23 @@ test "bad input is named, and nothing is graded" with scenarios {
     write_file("example/criteria.json", `{"min_lead_seconds": -1}`)
     expect run_command("report example")
       == refused(`criteria.json: "min_lead_seconds": can't be negative`)
+  })
+}
+
+test "a misspelled criterion is refused, and not ignored" with scenarios {
+  with_example(() => {
+    criteria = read_file("example/criteria.json") else panic("the example has criteria")
+    write_file("example/criteria.json", criteria.replace("}", `, "max_underestimat": 1}`))
+    expect run_command("report example") == refused(
+      "criteria.json: line 8: max_underestimat isn't allowed here. Did you mean max_underestimate?"
+    )
+  })
+}
+
+test "a file that isn't UTF-8 is refused" with scenarios {
+  with_example(() => {
+    write_file("example/cities.csv", concat(["city,population\nLe", [0xf3], "n,1"]))
+    expect run_command("report example") == refused("example/cities.csv: it isn't UTF-8 text")
   })
 }
 

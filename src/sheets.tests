@@ -73,6 +73,47 @@ test "a delivery names what's listed, even if it has no time" {
     == "this revision has no forecast for this city, on line 2"
 }
 
+test "spaces around a heading don't hide its column" {
+  var records = doublet()
+  add(
+    edit records,
+    :shaking,
+    "earthquake, city, intensity, onset\nfirst, Puebla, 6, 2026-03-01T12:00:30Z",
+  )
+  expect records.earthquakes["first"].shaking.values() == [shook(6, 30s)]
+}
+
+test "ids are exact, and a city's accents count" {
+  expect refusal(:shaking, "earthquake,city,intensity,onset\nFirst,Puebla,6,")
+    == "this earthquake isn't listed, on line 2"
+  expect refusal(
+    :earthquakes,
+    "earthquake,origin,latitude,longitude\nFirst,2026-03-01T12:00:00Z,0,0",
+  ) == "accepted"
+  expect refusal(:forecasts, "alert,revision,city,intensity\na,1,Toluca,4")
+    == "this revision isn't listed, on line 2"
+  expect refusal(:cities, "city,population\nPuébla,1") == "accepted"
+}
+
+test "a number at its limit is kept exactly" {
+  var records = doublet()
+  add(edit records, :cities, "city,population\nLeón,4294967295")
+  add(edit records, :shaking, "earthquake,city,intensity,onset\nfirst,León,4.999999999,")
+  expect records.cities.values().last()?.population == 4_294_967_295
+  expect records.earthquakes["first"].shaking.values() == [shook(4.999999999)]
+}
+
+test "a number past its limit is refused, and not rounded" {
+  expect refusal(:cities, "city,population\nLeón,4294967296")
+    == "population: must be from 0 to 4294967295, on line 2"
+  expect refusal(:shaking, "earthquake,city,intensity,onset\nfirst,Puebla,4.9999999999,")
+    == "intensity: must be a number with at most 9 decimal places, on line 2"
+  expect refusal(
+    :earthquakes,
+    "earthquake,origin,latitude,longitude\nE,2026-03-01T12:00:00Z,0,180.1",
+  ) == "longitude: must be from -180 to 180, on line 2"
+}
+
 test "a sheet needs its header, but no rows" {
   expect refusal(:cities, "city,population") == "accepted"
   expect refusal(:cities, each("", "León,5")) == "the header has no column city"

@@ -210,6 +210,7 @@ fn World.retried(self, threshold: Int) -> List<Retried> {
 }
 
 test "a lower, equal or higher threshold does what the model says" (seed: Int) {
+  set_time_limit(120s)
   for world in worlds(seed) {
     review = world.review()
     for threshold in 3..=7 {

@@ -45,3 +45,21 @@ test "a revision issued after the earliest station began to shake isn't timely" 
   review = Review(records, usual)
   expect Card(review, review.events[0]).grades[1].outcome == :late
 }
+
+// Puebla's warning is issued at 20 s, and arrives at 21 s.
+fn outcome_with(stations: [Shaking]) -> Outcome {
+  var records = doublet()
+  send(edit records, "A", 0s, "Puebla", notice(1, 20s, 6, 21s))
+  for station in stations { records.add_shaking("first", "Puebla", station) }
+
+  review = Review(records, usual)
+  Card(review, review.events[0]).grades[1].outcome
+}
+
+test "a weak station's onset can't verify a warning" {
+  expect outcome_with([shook(7), shook(2, 60s)]) == :unverified
+}
+
+test "a weak station's onset can't make a warning late" {
+  expect outcome_with([shook(7, 60s), shook(2, 10s)]) == :timely
+}

@@ -94,7 +94,7 @@ fn World.case(self, quake: Quake, town: Town) -> Case {
   Case {
     messages: messages(@filed_under(quake), town),
     peak: stations.map(station => Int(station.peak)).max(),
-    onset: stations.filter_map(station => station.onset).min(),
+    onset: stations.filter(one => one.peak >= strong).filter_map(one => one.onset).min(),
   }
 }
 
@@ -157,6 +157,20 @@ test "every column of every card matches the model" (seed: Int) {
         expect grade.delays?.detection == between(world.start(quake).origin, issued)
         expect grade.delays?.delivery == between(issued, arrived)
         expect grade.lead == if is_strong { between(arrived, case.onset) } else { none }
+      }
+    }
+  }
+}
+
+test "a city that shook strongly is graded the same without its weak stations" (seed: Int) {
+  for world in worlds(seed) {
+    review = world.review()
+    strong_only = World { ..world, stations: world.stations.filter(one => one.peak >= strong) }
+    other = strong_only.review()
+    for index, event in review.events {
+      grades = Card(review, event).grades
+      for town, grade in Card(other, other.events[index]).grades {
+        if grade.shaking is not none { expect grades[town] == grade }
       }
     }
   }

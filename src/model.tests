@@ -69,7 +69,8 @@ fn model_outcome(sent: [Sent], stations: [Station], threshold: Int) -> Str {
 
   adequate = warnings.filter(one => one.forecast >= peak - 1)
   if adequate.is_empty() { return "missed" }
-  onset = stations.filter_map(station => station.onset).min() else return "unverified"
+  strong = stations.filter(station => station.peak >= 5)
+  onset = strong.filter_map(station => station.onset).min() else return "unverified"
   is_timely = adequate.any(one => one.delay is some(delay) and one.issued + delay + 2 <= onset)
   if is_timely { "timely" } else { "late" }
 }

@@ -47,23 +47,26 @@ pub fn Card.new(review: Review, event: Event) -> Card {
 
   // It's the grade that the city's own evidence earns, under the review's criteria.
   claim every at, key in review.cities.keys() {
-    result.grades[at] == Grade(review.cities[key], event.evidence(key), review.criteria)
+    result.grades[at]
+      == Grade(review.cities[key], event.evidence(key, review.criteria), review.criteria)
   }
 
   claim every at, key in review.cities.keys() {
-    if not event.earthquake.shaking.has(key) { result.grades[at].outcome is :unverified }
+    if not event.earthquake.stations.has(key) { result.grades[at].outcome is :unverified }
   }
 
   claim every at, key in review.cities.keys() {
     if result.grades[at].outcome is :timely {
       result.grades[at].first_warning is some(warning)
-        and event.earthquake.shaking.get(key)?.onset is some(onset)
+        and event.earthquake.shaking(key, review.criteria)?.onset is some(onset)
         and warning.issued < onset
     }
   }
 
   Card {
-    grades: review.cities.map((key, city) => Grade(city, event.evidence(key), review.criteria)),
+    grades: review.cities.map(
+      (key, city) => Grade(city, event.evidence(key, review.criteria), review.criteria)
+    ),
   }
 }
 

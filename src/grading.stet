@@ -10,7 +10,7 @@ pub data Notice {
   delivered: Moment? = none,
 } where issued <= (delivered else issued)
 
-// What was recorded in a city. `onset` is when strong shaking began, if that's known.
+// What a station or a whole city recorded. `onset` is when strong shaking began, if that's known.
 pub data Shaking { peak: Intensity, onset: Moment? = none }
 
 // All that's known of one city in one earthquake. The notices may be in any order.
@@ -25,6 +25,32 @@ pub type Outcome =
   | unverified   // The shaking data is missing, or lacks the onset that would decide.
 
 pub fn Shaking.is_strong(self, criteria: Criteria) -> Bool { @peak >= criteria.strong_shaking }
+
+// Returns a city's shaking. Strong shaking can only have begun at a station that shook strongly.
+pub fn combine(stations: [Shaking], criteria: Criteria) -> Shaking? {
+  claim (result is none) == stations.is_empty()
+  claim if result is some(city) {
+    (every station in stations { station.peak <= city.peak })
+      and any station in stations { station.peak == city.peak }
+  }
+
+  // The onset is one that a strong station recorded, and none of those is earlier.
+  claim if result?.onset is some(onset) {
+    any station in stations {
+      station.peak >= criteria.strong_shaking and station.onset == onset
+    }
+  }
+
+  claim every station in stations {
+    if station.peak >= criteria.strong_shaking and station.onset is some(began) {
+      result?.onset is some(onset) and onset <= began
+    }
+  }
+
+  peak = try stations.map(station => station.peak).max()
+  strong = stations.filter(station => station.is_strong(criteria))
+  Shaking { peak, onset: strong.filter_map(station => station.onset).min() }
+}
 
 pub fn Notice.is_warning(self, criteria: Criteria) -> Bool { @forecast >= criteria.alert_threshold }
 

@@ -38,7 +38,8 @@ pub proof fn grades_follow_the_records(
   spec event = review.events[index]
   spec earthquake = records.earthquakes[event.earthquake.id]
   spec city = records.cities.keys()[at]
-  spec shaking = earthquake.shaking.get(city)
+  spec stations = earthquake.stations.get(city) else []
+  spec shaking = earthquake.shaking(city, criteria)
   spec grade = Card(review, event).grades[at]
 
   claim grade.city == records.cities[city]
@@ -58,7 +59,19 @@ pub proof fn grades_follow_the_records(
       and came_in_time(warning, shaking, criteria)
   }
 
-  claim if shaking is none { grade.outcome is :unverified }
+  // A strong station has an onset to verify that by, and it was issued before every such onset.
+  claim if grade.outcome is :timely and grade.first_warning is some(warning) {
+    (any station in stations {
+      station.peak >= criteria.strong_shaking and station.onset is not none
+    })
+      and every station in stations {
+        if station.peak >= criteria.strong_shaking and station.onset is some(onset) {
+          warning.issued < onset
+        }
+      }
+  }
+
+  claim if stations.is_empty() { grade.outcome is :unverified }
 
   // No adequate warning arrived before the credited one, and any that came in time makes it timely.
   claim every entry in event.entries {

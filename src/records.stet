@@ -1,7 +1,7 @@
 // What the network supplies. Each fact is checked against those before it as it's added, so add
 // cities, earthquakes and revisions first, then shaking and forecasts, and then deliveries.
 import unicode
-import ./criteria { Intensity }
+import ./criteria { Criteria, Intensity }
 import ./grading { Notice, Shaking }
 import ./matching { Estimate, Source }
 
@@ -11,7 +11,7 @@ pub type CityKey = distinct Text
 pub fn city_key(name: Str) -> CityKey { CityKey(unicode.name_key(name)) }
 
 pub data City { name: Text, population: u32 }
-pub data Earthquake { id: Text, source: Source, shaking: Map<CityKey, Shaking> = Map() }
+pub data Earthquake { id: Text, source: Source, stations: Map<CityKey, List<Shaking>> = Map() }
 pub data RevisionId { alert: Text, number: Int }
 pub data Revision { estimate: Estimate, notices: Map<CityKey, Notice> = Map() }
 
@@ -24,8 +24,10 @@ pub type Records {
 
   // Shaking is in a listed city, and doesn't begin before its earthquake.
   claim every _, earthquake in @earthquakes {
-    every city, shaking in earthquake.shaking {
-      @cities.has(city) and not (shaking.onset is some(onset) and onset < earthquake.source.origin)
+    every city, stations in earthquake.stations {
+      @cities.has(city) and every station in stations {
+        not (station.onset is some(onset) and onset < earthquake.source.origin)
+      }
     }
   }
 
@@ -39,18 +41,14 @@ pub type Records {
     }
   }
 
-  // Nothing that's added later lowers a city's peak, or delays its onset.
+  // Nothing that's added later takes a station away.
   claim every method {
     every id, earthquake in old @earthquakes {
-      every city, known in earthquake.shaking { covers(@shaking(id, city), known) }
+      every city, stations in earthquake.stations {
+        every station in stations { @stations(id, city).has(station) }
+      }
     }
   }
-
-// Returns whether `merged` is at least as strong as `station`, and began no later.
-spec fn covers(merged: Shaking?, station: Shaking) -> Bool {
-  shaking = merged else return false
-  shaking.peak >= station.peak and is_no_later(shaking.onset, station.onset)
-}
 
 // An unknown time counts as later than any other.
 spec fn is_no_later(first: Moment?, second: Moment?) -> Bool {
@@ -58,9 +56,9 @@ spec fn is_no_later(first: Moment?, second: Moment?) -> Bool {
   first is some(at) and at <= other
 }
 
-spec fn Records.shaking(self, earthquake_id: Text, city: CityKey) -> Shaking? {
-  earthquake = try @earthquakes.get(earthquake_id)
-  earthquake.shaking.get(city)
+spec fn Records.stations(self, earthquake_id: Text, city: CityKey) -> [Shaking] {
+  earthquake = @earthquakes.get(earthquake_id) else return []
+  earthquake.stations.get(city) else []
 }
 
 spec fn Records.notice(self, id: RevisionId, city: CityKey) -> Notice? {
@@ -81,6 +79,10 @@ pub table Problem         | message: Str {
   shook_before_origin     | "strong shaking began before the earthquake did"
 }
 
+pub fn Earthquake.shaking(self, city: CityKey, criteria: Criteria) -> Shaking? {
+  grading.combine(try @stations.get(city), criteria)
+}
+
 pub fn Records.new() -> Records { Records {} }
 
 pub fn Records.add_city(edit self, name: Str, population: u32) {
@@ -99,7 +101,7 @@ pub fn Records.add_earthquake(edit self, id: Str, source: Source) {
   claim if succeeds {
     @earthquakes.get(id) is some(added)
       and identical(added.source, source)
-      and added.shaking.is_empty()
+      and added.stations.is_empty()
   }
 
   if @earthquakes.has(id) { fail Problem.repeated_earthquake }
@@ -124,29 +126,25 @@ pub fn Records.find_city(self, name: Str) -> CityKey {
   key
 }
 
-// A city with several stations gets their highest peak and their earliest onset. A station that
-// recorded nothing adds nothing, but its city and earthquake still have to be listed.
+// Adds what one of the city's stations recorded. A station that recorded nothing adds nothing, but
+// its city and earthquake still have to be listed.
 pub fn Records.add_shaking(edit self, earthquake_id: Str, city: Str, recorded: Shaking?) {
-  spec before = (old self).shaking(earthquake_id, city_key(city))
+  spec before = (old self).stations(earthquake_id, city_key(city))
 
   claim succeeds
     == (@cities.has(city_key(city))
       and (old @earthquakes).get(earthquake_id) is some(earthquake)
       and not (recorded?.onset is some(onset) and onset < earthquake.source.origin))
 
-  // The city's shaking now covers this station's, and each part is either this one's or as it was.
   claim if succeeds and recorded is some(station) {
-    @shaking(earthquake_id, city_key(city)) is some(merged)
-      and covers(merged, station)
-      and (merged.peak == station.peak or merged.peak == before?.peak)
-      and (merged.onset == station.onset or merged.onset == before?.onset)
+    @stations(earthquake_id, city_key(city)) == before + [station]
   }
 
   // No other city or earthquake gets any data, and an empty row gives none.
   claim every id: Text {
     every other: CityKey {
       (succeeds and recorded is not none and id == earthquake_id and other == city_key(city))
-        or @shaking(id, other) == (old self).shaking(id, other)
+        or @stations(id, other) == (old self).stations(id, other)
     }
   }
 
@@ -157,9 +155,7 @@ pub fn Records.add_shaking(edit self, earthquake_id: Str, city: Str, recorded: S
     fail Problem.shook_before_origin
   }
 
-  edit known = earthquake.shaking.get_or_insert(key, shaking)
-  known.peak = max(known.peak, shaking.peak)
-  if shaking.onset is some(onset) { known.onset = earliest(known.onset, onset) }
+  earthquake.stations.get_or_insert(key, []).push(shaking)
 }
 
 pub fn Records.add_forecast(edit self, id: RevisionId, city: Str, forecast: Intensity) {
@@ -217,7 +213,5 @@ pub fn Records.add_delivery(edit self, id: RevisionId, city: Str, arrived: Momen
   edit notice = revision.notices.get(key) else fail Problem.unknown_forecast
   delivered = arrived else return
   if delivered < notice.issued { fail Problem.delivered_before_issued }
-  notice.delivered = earliest(notice.delivered, delivered)
+  notice.delivered = min(notice.delivered else delivered, delivered)
 }
-
-fn earliest(known: Moment?, other: Moment) -> Moment { min(known else other, other) }

@@ -1,4 +1,4 @@
-import ./helpers { at, coast, notice, shook }
+import ./helpers { at, coast, notice, shook, usual }
 
 const first = RevisionId { alert: "A", number: 1 }
 const second = RevisionId { alert: "A", number: 2 }
@@ -50,5 +50,5 @@ test "several stations give the highest peak and the earliest onset" {
     records.add_shaking("E", "México", station)
   }
 
-  expect records.earthquakes["E"].shaking.values() == [shook(7, 20s)]
+  expect records.earthquakes["E"].shaking(city_key("México"), usual) == shook(7, 20s)
 }

@@ -111,7 +111,7 @@ pub fn explain(review: Review, city: CityKey) -> Text {
     line("{review.cities[city].name}, with times counted from each earthquake's origin"),
   ]
   for event in review.events {
-    evidence = event.evidence(city)
+    evidence = event.evidence(city, review.criteria)
     outcome = evidence.outcome(review.criteria)
     sections.push(heading(event) + line("Outcome: {outcome.name}. {shaking_summary(evidence)}"))
 

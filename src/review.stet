@@ -122,9 +122,9 @@ fn in_order_of_origin(records: Records) -> List<Earthquake> {
   records.earthquakes.values().sorted_by(quake => (quake.source.origin, quake.id[..]))
 }
 
-pub fn Event.evidence(self, city: CityKey) -> Evidence {
+pub fn Event.evidence(self, city: CityKey, criteria: Criteria) -> Evidence {
   claim result.origin == @earthquake.source.origin
-  claim result.shaking == @earthquake.shaking.get(city)
+  claim result.shaking == @earthquake.shaking(city, criteria)
 
   // It has the city's notice from each of the event's revisions, and no others.
   claim every entry in @entries {
@@ -138,7 +138,7 @@ pub fn Event.evidence(self, city: CityKey) -> Evidence {
   Evidence {
     origin: @earthquake.source.origin,
     notices: @entries.filter_map(entry => entry.revision.notices.get(city)),
-    shaking: @earthquake.shaking.get(city),
+    shaking: @earthquake.shaking(city, criteria),
   }
 }
 

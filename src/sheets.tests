@@ -80,7 +80,7 @@ test "spaces around a heading don't hide its column" {
     :shaking,
     "earthquake, city, intensity, onset\nfirst, Puebla, 6, 2026-03-01T12:00:30Z",
   )
-  expect records.earthquakes["first"].shaking.values() == [shook(6, 30s)]
+  expect records.earthquakes["first"].stations.values() == [[shook(6, 30s)]]
 }
 
 test "ids are exact, and a city's accents count" {
@@ -100,7 +100,7 @@ test "a number at its limit is kept exactly" {
   add(edit records, :cities, "city,population\nLeón,4294967295")
   add(edit records, :shaking, "earthquake,city,intensity,onset\nfirst,León,4.999999999,")
   expect records.cities.values().last()?.population == 4_294_967_295
-  expect records.earthquakes["first"].shaking.values() == [shook(4.999999999)]
+  expect records.earthquakes["first"].stations.values() == [[shook(4.999999999)]]
 }
 
 test "a number past its limit is refused, and not rounded" {

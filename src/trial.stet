@@ -69,7 +69,7 @@ pub fn Trial.new(review: Review, threshold: Intensity) -> Trial {
 
       prove review.cities.keys()[counted] == key and review.cities.get(key) == city
       spec counted += 1
-      evidence = event.evidence(key)
+      evidence = event.evidence(key, review.criteria)
       actual = evidence.outcome(review.criteria)
       delay = delays.get(key) else review.criteria.default_delivery
       replay = what_if.replay(evidence, review.criteria, threshold, delay)
@@ -160,9 +160,9 @@ spec fn change_for(
   key: CityKey,
 ) -> Change? {
   city = try review.cities.get(key)
-  actual = event.evidence(key).outcome(review.criteria)
+  actual = event.evidence(key, review.criteria).outcome(review.criteria)
   delay = delays.get(key) else review.criteria.default_delivery
-  replay = what_if.replay(event.evidence(key), review.criteria, threshold, delay)
+  replay = what_if.replay(event.evidence(key, review.criteria), review.criteria, threshold, delay)
   if replay.outcome == actual { return none }
   Change { earthquake: event.earthquake.id, city, actual, replay }
 }

@@ -1,3 +1,4 @@
+import ./criteria { Level }
 import ./helpers { coast, doublet, notice, send, shook, usual }
 import ./records { Records }
 
@@ -27,4 +28,28 @@ test "a name can't send control characters to the terminal" {
   records.add_city("\u{1b}[2J", 1)
   records.add_earthquake("\u{1b}[2J", coast(0s))
   expect not report(Review(records, usual)).contains("\u{1b}")
+}
+
+// A/1 was held back at 20 s, which was early enough. Only Puebla's usual delay makes it late.
+test "a what-if that's late because of an assumed delay is marked, whatever it was before" {
+  (forecast, actual) = each((Level(3), "missed"), (Level(6), "late"))
+  var records = doublet()
+  send(edit records, "A", 0s, "Puebla", notice(1, 20s, 3, none))
+  send(edit records, "A", 0s, "Puebla", notice(2, 27s, forecast, 33s))
+  records.add_shaking("first", "Puebla", shook(6, 30s))
+  expect what_if_row(records, "first") == "first Puebla 20 {actual} late (estimated)"
+}
+
+test "unmatched alerts are marked if a delivery of theirs is assumed" {
+  (delivered, mark) = each((some(1h), ""), (none, " (estimated)"))
+  var records = doublet()
+  send(edit records, "C", 1h, "Puebla", notice(1, 1h, 3, delivered))
+  expect what_if_row(records, "unmatched") == "unmatched alerts 0 1 0 20{mark}"
+}
+
+// Tries a threshold of 3, and returns the row that begins with `start`, with single spaces.
+fn what_if_row(records: Records, start: Str) -> Text {
+  text = what_if(Review(records, usual), 3)
+  row = text.lines().first_where(one => one.starts_with(start)) else return "no such row"
+  row.words().list().join(" ")
 }

@@ -5,9 +5,10 @@ import ./criteria { Level }
 import ./delays { Cause }
 import ./grading { Outcome }
 import ./helpers { at }
+import ./reports
 import ./review { Entry }
 import ./trial { Trial }
-import ./worlds { Alert, Quake, Sent, Start, Town, World, meters_per_step, strong, worlds }
+import ./worlds { Alert, Quake, Rules, Sent, Start, Town, World, meters_per_step, strong, worlds }
 
 fn World.start(self, quake: Quake) -> Start { @starts[Int(quake)] }
 fn World.catalog(self) -> List<Quake> { Quake.all.sorted_by(quake => @start(quake).origin) }
@@ -185,13 +186,13 @@ fn World.usual_delay(self, town: Town) -> Int {
 }
 
 // Returns the messages as they'd have been if the network had held none back.
-fn World.all_sent(self, town: Town, real: [Message]) -> List<Message> {
+fn World.all_sent(self, real: [Message], delay: Int) -> List<Message> {
   was_due = real.any(message => message.strength >= @rules.threshold)
   if was_due and real.all(message => message.arrived is none) { return copy real }
   real.map(message => if message.strength >= @rules.threshold {
     message
   } else {
-    Message { ..message, arrived: message.arrived else message.issued + @usual_delay(town) }
+    Message { ..message, arrived: message.arrived else message.issued + delay }
   })
 }
 
@@ -200,7 +201,7 @@ fn World.warned_of_nothing(self, threshold: Int) -> Tally {
   for alert in Alert.all {
     unmatched = @filed_under(none).filter(sent => sent.alert == alert)
     towns += Town.all.filter(town => {
-      @all_sent(town, messages(unmatched, town))
+      @all_sent(messages(unmatched, town), @usual_delay(town))
         .any(message => message.strength >= threshold and message.arrived is not none)
     })
   }
@@ -214,12 +215,21 @@ fn tally(towns: [Town]) -> Tally {
 
 data Retried { quake: Quake, town: Town, actual: Outcome, tried: Outcome, is_estimate: Bool }
 
+fn World.outcome_after(self, case: Case, delay: Int, threshold: Int) -> Outcome {
+  @outcome(Case { ..case, messages: @all_sent(case.messages, delay) }, threshold)
+}
+
 fn World.retried(self, threshold: Int) -> List<Retried> {
   @catalog().flat_map(quake => Town.all.map(town => {
     case = @case(quake, town)
     actual = @outcome(case, @rules.threshold)
-    tried = @outcome(Case { ..case, messages: @all_sent(town, case.messages) }, threshold)
-    Retried { quake, town, actual, tried, is_estimate: tried != @outcome(case, threshold) }
+    tried = @outcome_after(case, @usual_delay(town), threshold)
+
+    // It's certain if it's the same with no delivery, and with any delay up to the last onset.
+    delays = List.filled_by((case.onset else 0) + 1, delay => delay)
+    is_certain = tried == @outcome(case, threshold)
+      and delays.all(delay => tried == @outcome_after(case, delay, threshold))
+    Retried { quake, town, actual, tried, is_estimate: not is_certain }
   }))
 }
 
@@ -230,7 +240,7 @@ test "a lower, equal or higher threshold does what the model says" (seed: Int) {
     for threshold in 3..=7 {
       trial = Trial(review, Level(threshold))
       rows = world.retried(threshold)
-      changed = rows.filter(row => row.tried != row.actual)
+      changed = rows.filter(row => row.tried != row.actual or row.is_estimate)
       expect trial.changes.size == changed.size
       for index, row in changed {
         change = trial.changes[index]
@@ -249,5 +259,16 @@ test "a lower, equal or higher threshold does what the model says" (seed: Int) {
       expect trial.actual.unmatched == world.warned_of_nothing(world.rules.threshold)
       expect trial.tried.unmatched == world.warned_of_nothing(threshold)
     }
+  }
+}
+
+test "unmatched alerts are marked just when the recorded deliveries don't give their count" (
+  seed: Int,
+) {
+  for world in worlds(seed) {
+    review = world.review()
+    recorded = World { ..world, rules: Rules { ..world.rules, threshold: 3 } }.review()
+    is_certain = Trial(review, 3).tried.unmatched == Trial(recorded, 3).actual.unmatched
+    expect reports.what_if(review, 3).ends_with("(estimated)\n") == not is_certain
   }
 }

@@ -62,6 +62,19 @@ pub proof fn lower_stays_timely(
   }
 }
 
+// An outcome that isn't marked as an estimate holds whatever the delay would really have been.
+pub proof fn only_estimates_depend_on_the_delay(
+  evidence: Evidence,
+  criteria: Criteria,
+  threshold: Intensity,
+  assumed: Span,
+  real: Span,
+) {
+  claim replay(evidence, criteria, threshold, assumed).is_estimate
+    or replay(evidence, criteria, threshold, real).outcome
+      == replay(evidence, criteria, threshold, assumed).outcome
+}
+
 // Returns whether any of these notices would have reached their city as a warning.
 pub fn would_warn(notices: [Notice], criteria: Criteria, threshold: Intensity) -> Bool {
   with_unsent_delivered(notices, criteria, 0s)

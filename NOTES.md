@@ -29,6 +29,7 @@
 - Earthquakes are listed by origin and then id. Revisions, matched or not, are listed by time of issue, then alert, then number.
 - A city's usual delivery delay is the median of its recorded ones, including those of unmatched revisions, or the slower of the middle two.
 - Under another threshold, a lost warning stays lost. If a city was due a warning for an earthquake and nothing reached it, no delivery is assumed.
+- `what-if` marks an outcome as estimated if it would differ had the unsent warnings arrived sooner, later or never, and then lists it even if it's unchanged. The row of unmatched alerts is marked if it counts an assumed delivery.
 - Several rows of shaking for a city give their highest intensity, and the earliest onset of those that shook strongly. A weaker row's onset is ignored. Several deliveries of a revision give the earliest. Any other repeated row is refused.
 - A row of shaking with an empty intensity is no data.
 - A row with an empty intensity or delivery time is checked like any other. Its city and earthquake have to be listed, and a delivery needs that revision's forecast for the city.

@@ -203,7 +203,9 @@ fn totals_table(trial: Trial) -> Text {
       trial.tried.by_outcome[outcome],
     )
   )
-  rows.push(totals_row("unmatched alerts", trial.actual.unmatched, trial.tried.unmatched))
+  var unmatched = totals_row("unmatched alerts", trial.actual.unmatched, trial.tried.unmatched)
+  if trial.tried.is_unmatched_estimate { unmatched.push("(estimated)") }
+  rows.push(unmatched)
   columns(
     [
       ("All earthquakes", :left),

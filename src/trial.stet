@@ -6,11 +6,12 @@ import ./records { City, CityKey }
 import ./review { Entry, Event, Review }
 import ./what_if { Replay }
 
+// An outcome that would have changed, or that only stays the same by an estimate.
 pub data Change { earthquake: Text, city: City, actual: Outcome, replay: Replay }
 
 // A city counts once for each earthquake in `by_outcome`, and in `unmatched` once for each alert
 // that warned it of no known earthquake.
-pub data Totals { by_outcome: Map<Outcome, Tally>, unmatched: Tally }
+pub data Totals { by_outcome: Map<Outcome, Tally>, unmatched: Tally, is_unmatched_estimate: Bool }
 
 pub data Trial { threshold: Intensity, changes: List<Change>, actual: Totals, tried: Totals }
 
@@ -34,7 +35,7 @@ pub fn Trial.new(review: Review, threshold: Intensity) -> Trial {
   claim result.actual.all_people() == review.events.size * population(review.cities.values())
   claim result.tried.all_people() == result.actual.all_people()
 
-  // It lists just the cities whose outcomes would have changed, each once and in order.
+  // It lists just the outcomes that would have changed or are estimates, each once and in order.
   claim result.changes == review.events.flat_map(
     event => changes_in(event, review.cities.keys(), review, usual_delays(review), threshold)
   )
@@ -89,7 +90,7 @@ fn Trial.add(edit self, earthquake: Str, city: City, actual: Outcome, replay: Re
   }
 
   claim @changes
-    == if replay.outcome == actual {
+    == if replay.outcome == actual and not replay.is_estimate {
       old @changes
     } else {
       old @changes + [Change { earthquake, city, actual, replay }]
@@ -97,22 +98,31 @@ fn Trial.add(edit self, earthquake: Str, city: City, actual: Outcome, replay: Re
 
   @actual.by_outcome[actual].add(city)
   @tried.by_outcome[replay.outcome].add(city)
-  if replay.outcome != actual { @changes.push(Change { earthquake, city, actual, replay }) }
+  if replay.outcome != actual or replay.is_estimate {
+    @changes.push(Change { earthquake, city, actual, replay })
+  }
 }
 
 fn starting_totals(review: Review, threshold: Intensity) -> Totals {
   claim result.all_people() == 0
   claim every outcome: Outcome { result.people(outcome) == 0 }
 
-  var unmatched = Tally {}
+  var unmatched = Tally {}, is_unmatched_estimate = false
   for _, entries in review.unmatched.group_by(entry => entry.id.alert) {
     for key, city in review.cities {
       notices = entries.filter_map(entry => entry.revision.notices.get(key))
-      if what_if.would_warn(notices, review.criteria, threshold) { unmatched.add(city) }
+      if what_if.would_warn(notices, review.criteria, threshold) {
+        unmatched.add(city)
+        if not what_if.has_warned(notices, threshold) { is_unmatched_estimate = true }
+      }
     }
   }
 
-  Totals { by_outcome: Map.of(Outcome.all, outcome => (outcome, Tally {})), unmatched }
+  Totals {
+    by_outcome: Map.of(Outcome.all, outcome => (outcome, Tally {})),
+    unmatched,
+    is_unmatched_estimate,
+  }
 }
 
 // Returns the median delivery delay of each city that has any, or the slower of the middle two.
@@ -163,7 +173,7 @@ spec fn change_for(
   actual = event.evidence(key, review.criteria).outcome(review.criteria)
   delay = delays.get(key) else review.criteria.default_delivery
   replay = what_if.replay(event.evidence(key, review.criteria), review.criteria, threshold, delay)
-  if replay.outcome == actual { return none }
+  if replay.outcome == actual and not replay.is_estimate { return none }
   Change { earthquake: event.earthquake.id, city, actual, replay }
 }
 

@@ -22,6 +22,10 @@ fn with_unsent_delivered(notices: [Notice], criteria: Criteria, delay: Span) -> 
   })
 }
 
+fn with_delay(evidence: Evidence, criteria: Criteria, delay: Span) -> Evidence {
+  Evidence { ..evidence, notices: with_unsent_delivered(evidence.notices, criteria, delay) }
+}
+
 // Grades one city as if the network had used `threshold`. `delay` is its usual delivery delay.
 pub fn replay(evidence: Evidence, criteria: Criteria, threshold: Intensity, delay: Span) -> Replay {
   spec actual = evidence.outcome(criteria)
@@ -32,7 +36,10 @@ pub fn replay(evidence: Evidence, criteria: Criteria, threshold: Intensity, dela
   }
 
   claim if threshold >= criteria.alert_threshold { not result.is_estimate }
-  claim if threshold <= criteria.alert_threshold and actual is :timely { result.outcome is :timely }
+  claim if threshold <= criteria.alert_threshold and actual is :timely {
+    result.outcome is :timely and not result.is_estimate
+  }
+
   claim if evidence.shaking is none { result.outcome is :unverified }
   claim if result.outcome is :timely {
     evidence.shaking?.onset is some(onset)
@@ -40,13 +47,11 @@ pub fn replay(evidence: Evidence, criteria: Criteria, threshold: Intensity, dela
   }
 
   other = Criteria { ..criteria, alert_threshold: threshold }
-  assumed = Evidence {
-    ..evidence,
-    notices: with_unsent_delivered(evidence.notices, criteria, delay),
-  }
+  outcome = with_delay(evidence, criteria, delay).outcome(other)
 
-  outcome = assumed.outcome(other)
-  Replay { outcome, is_estimate: outcome != evidence.outcome(other) }
+  // An unsent warning could have arrived at any time, from at once to never.
+  at_once = with_delay(evidence, criteria, 0s).outcome(other)
+  Replay { outcome, is_estimate: at_once != evidence.outcome(other) }
 }
 
 // This holds of any two thresholds, and not only if one of them is the real one.
@@ -77,6 +82,10 @@ pub proof fn only_estimates_depend_on_the_delay(
 
 // Returns whether any of these notices would have reached their city as a warning.
 pub fn would_warn(notices: [Notice], criteria: Criteria, threshold: Intensity) -> Bool {
-  with_unsent_delivered(notices, criteria, 0s)
-    .any(notice => notice.forecast >= threshold and notice.delivered is not none)
+  has_warned(with_unsent_delivered(notices, criteria, 0s), threshold)
+}
+
+// Returns whether one of them really arrived, and would have been a warning.
+pub fn has_warned(notices: [Notice], threshold: Intensity) -> Bool {
+  notices.any(notice => notice.forecast >= threshold and notice.delivered is not none)
 }

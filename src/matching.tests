@@ -50,6 +50,12 @@ test "a tie goes to the earlier earthquake, whatever the catalog's order" {
   expect matched([estimate(10s, 4s, 0.0)], [source(8s, 0.0), source(0s, 0.0)]) == [1]
 }
 
+test "an estimate halfway between two earthquakes is a tie, in tenths of a degree too" {
+  (earlier, later) = each((-99.6, -99.8), (-99.8, -99.6))
+  catalog = [source(0s, earlier), source(10s, later)]
+  expect matched([estimate(20s, 5s, -99.7)], catalog) == [0]
+}
+
 test "a rough first estimate stays with its alert" {
   catalog = [source(0s, 0.0), source(8s, 0.2)]
   rough = each(estimate(9s, 6s, 0.2), estimate(9s, 0s, 3.0))

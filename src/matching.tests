@@ -56,6 +56,24 @@ test "an estimate halfway between two earthquakes is a tie, in tenths of a degre
   expect matched([estimate(20s, 5s, -99.7)], catalog) == [0]
 }
 
+// These are in hundredths of a degree. A longitude past 180 goes on from -180.
+type North = Int where -8900 <= it <= 8900
+type East = Int where -18_000 <= it <= 18_000
+type Step = Int where -50 <= it <= 50
+
+fn place(origin: Duration, north: Int, east: Int) -> Source {
+  wrapped = (east + 18_000).floor_mod(36_000) - 18_000
+  Source { origin: at(origin), latitude: F64(north) / 100.0, longitude: F64(wrapped) / 100.0 }
+}
+
+test "mirror images tie anywhere" (north: North, east: East, up: Step, across: Step) {
+  halfway = Estimate { issued: at(20s), source: place(5s, north, east) }
+  side_by_side = [place(0s, north + up, east + across), place(10s, north + up, east - across)]
+  in_line = [place(0s, north + up, east), place(10s, north - up, east)]
+  expect matched([halfway], side_by_side) == [0]
+  expect matched([halfway], in_line) == [0]
+}
+
 test "a rough first estimate stays with its alert" {
   catalog = [source(0s, 0.0), source(8s, 0.2)]
   rough = each(estimate(9s, 6s, 0.2), estimate(9s, 0s, 3.0))

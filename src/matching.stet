@@ -15,10 +15,17 @@ pub data Match { earthquake: Size?, candidates: List<Size> }
 
 const earth_radius_km = 6371.0
 
+// Goes the short way around, in whole billionths of a degree. As plain floats, 99.7 - 99.6 and
+// 99.8 - 99.7 differ, which would break a tie between two earthquakes.
+fn degrees_apart(a: F64, b: F64) -> F64 {
+  billionths = ((a - b).abs() * 1e9).round()
+  min(billionths, 360e9 - billionths) / 1e9
+}
+
 // This is the haversine formula. Rounding can take its sum just past 1 for opposite points.
 fn distance_km(a: Source, b: Source) -> F64 {
-  north = ((b.latitude - a.latitude).to_radians() / 2.0).sin()
-  east = ((b.longitude - a.longitude).to_radians() / 2.0).sin()
+  north = (degrees_apart(a.latitude, b.latitude).to_radians() / 2.0).sin()
+  east = (degrees_apart(a.longitude, b.longitude).to_radians() / 2.0).sin()
   narrowing = a.latitude.to_radians().cos() * b.latitude.to_radians().cos()
   2.0 * earth_radius_km * min(north * north + narrowing * east * east, 1.0).sqrt().asin()
 }

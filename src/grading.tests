@@ -29,6 +29,12 @@ test "a revision that overtakes an earlier one is the first warning" {
   expect city.outcome(usual) == :timely
 }
 
+test "of two warnings that arrive together, the one issued first is first, in either order" {
+  notices = [notice(1, 5s, 5, 10s), notice(2, 9s, 5, 10s)]
+  expect evidence(notices, shook(6, 30s)).first_warning(usual)?.revision == 1
+  expect evidence(notices.reversed(), shook(6, 30s)).first_warning(usual)?.revision == 1
+}
+
 test "a lower revision doesn't take a warning back" {
   notices = [notice(1, 5s, 5, 6s), notice(2, 9s, 2, 10s)]
   expect evidence(notices, shook(6, 30s)).outcome(usual) == :timely

@@ -85,7 +85,9 @@ pub fn Evidence.first_warning(self, criteria: Criteria) -> Notice? {
 
   claim every notice in @notices {
     if notice.is_adequate(@shaking, criteria) and notice.delivered is some(at) {
-      result?.delivered is some(first_at) and first_at <= at
+      result is some(first)
+        and first.delivered is some(first_at)
+        and (first_at < at or (first_at == at and first.issued <= notice.issued))
     }
   }
 

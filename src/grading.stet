@@ -93,7 +93,7 @@ pub fn Evidence.first_warning(self, criteria: Criteria) -> Notice? {
 
   @notices
     .filter(notice => notice.delivered is not none and notice.is_adequate(@shaking, criteria))
-    .min_by(notice => notice.delivered else notice.issued)
+    .min_by(notice => (notice.delivered else notice.issued, notice.issued))
 }
 
 pub fn Evidence.outcome(self, criteria: Criteria) -> Outcome {

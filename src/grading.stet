@@ -133,6 +133,17 @@ pub fn Evidence.outcome(self, criteria: Criteria) -> Outcome {
         notice.delivered is none or not notice.is_adequate(@shaking, criteria)
       })
 
+  // With those above, these leave each city just one outcome that it can have.
+  claim (result is :late)
+    == (result is not :timely | :missed
+      and @shaking is some(shaking)
+      and shaking.peak >= criteria.strong_shaking
+      and shaking.onset is not none)
+  claim (result is :quiet)
+    == (result is not :unnecessary
+      and @shaking is some(shaking)
+      and shaking.peak < criteria.strong_shaking)
+
   shaking = @shaking else return :unverified
   received = @first_warning(criteria)?.delivered
   if not shaking.is_strong(criteria) {

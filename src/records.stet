@@ -50,6 +50,23 @@ pub type Records {
     }
   }
 
+  // Nor does it drop or alter anything else, except to make a delivery earlier.
+  claim every method {
+    (every key, city in old @cities { @cities.get(key) == city })
+      and (every id, earthquake in old @earthquakes {
+        @earthquakes.get(id) is some(kept) and identical(kept.source, earthquake.source)
+      })
+      and every id, revision in old @revisions {
+        @revisions.get(id) is some(kept)
+          and identical(kept.estimate, revision.estimate)
+          and every city, notice in revision.notices {
+            kept.notices.get(city) is some(now)
+              and now.forecast == notice.forecast
+              and is_no_later(now.delivered, notice.delivered)
+          }
+      }
+  }
+
 // An unknown time counts as later than any other.
 spec fn is_no_later(first: Moment?, second: Moment?) -> Bool {
   other = second else return true

@@ -11,5 +11,11 @@ code=0
 [ "$code" = 2 ]
 grep -q 'no such file or folder' err
 
+# With its output closed, the report is lost, and the exit code has to say so.
+code=0
+"$PROGRAM" report "$here/../example" >&- 2> err || code=$?
+[ "$code" = 3 ]
+grep -q 'the output is incomplete' err
+
 "$PROGRAM" --help > out
 grep -q usage out

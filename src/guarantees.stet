@@ -43,6 +43,7 @@ pub proof fn grades_follow_the_records(
   spec grade = Card(review, event).grades[at]
 
   claim grade.city == records.cities[city]
+  claim grade.shaking == grading.combine(stations, criteria)
 
   // The credit goes to a recorded revision that was adequate, and that arrived.
   claim if grade.first_warning is some(warning) {

@@ -1,6 +1,12 @@
 # Notes
 
 ## Open questions
+- **Can a warning be verified if only some of a city's strong stations have an onset?** Here it can, by the onsets that are known. So it can be timely though it came after a station with no onset began to shake, and nothing marks that. The alternative is to call it unverified.
+- **Should a revision that fits one earthquake best go to another, with its alert?** Here it does if it fits both, and the report says "Check". So a revision that describes a foreshock exactly, issued after the foreshock's strong shaking began, can be timely for the main shock. The alternative is to give each revision its own best fit, which misfiles rough early ones.
+- **How long can a revision that fits nothing follow its alert?** Here, for ever, and the report says "Check". One issued a week later about another region can make a quiet city's outcome unnecessary. The alternative is a time limit in the criteria.
+- **Which earthquake does it follow, if its alert moves on to a later one?** Here, only the later one, so it's unmatched if that hadn't begun. A city that it warned in time for the first is then missed, with no "Check". The alternative is to follow the nearest revision that fits.
+- **Who is blamed if a warning was issued too late, and also lost?** Here the cause is "not delivered", though instant delivery would only have made it late. The alternative is to name both causes.
+- **Should `explain` show unmatched revisions and "Check"?** Here only `report` does.
 - **What is a city that needed no warning and got none?** The spec's outcomes don't cover it, yet every city must have one. It gets a sixth, `quiet`.
 - **What makes a warning adequate?** Here, its forecast for the city reaches the alert threshold. The criteria may also limit how far it understates strong shaking.
 - **Does a later, lower revision take a warning back?** Here it doesn't, since the sirens have sounded. There are no cancellations.
@@ -33,6 +39,6 @@
 - Several rows of shaking for a city give their highest intensity, and the earliest onset of those that shook strongly. A weaker row's onset is ignored. Several deliveries of a revision give the earliest. Any other repeated row is refused.
 - A row of shaking with an empty intensity is no data.
 - A row with an empty intensity or delivery time is checked like any other. Its city and earthquake have to be listed, and a delivery needs that revision's forecast for the city.
-- City names ignore case and Unicode form, but not accents. Ids of alerts and earthquakes are exact.
-- Every CSV file is UTF-8 and needs its header. Extra columns are ignored, but an unknown criterion is refused.
-- An intensity has at most nine decimal places, and a city at most 4,294,967,295 people.
+- City names ignore case and Unicode form, but not accents, invisible characters or the spacing between words, so two such spellings in cities.csv are two cities. Ids of alerts and earthquakes are exact.
+- Every CSV file is UTF-8 and needs its header. Extra columns are ignored, but a repeated heading or an unknown criterion is refused. So is a link to a file outside the folder.
+- An intensity has at most nine decimal places, and a city at most 4,294,967,295 people. Times are cut to the microsecond.

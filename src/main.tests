@@ -13,6 +13,15 @@ fn with_example(scene: fn()) {
   })
 }
 
+// Gives one of the example's sheets other rows, under the same header.
+fn replace_rows(sheet: Sheet, rows: Str) {
+  path = "example/{sheet.name}.csv"
+  text = read_file(path) else panic("the example has every sheet")
+  write_file(path, "{text.lines()[0]}\n{rows}")
+}
+
+fn printed(lines: Str) -> CommandResult { CommandResult { stdout: "{lines}\n" } }
+
 fn refused(message: Str) -> CommandResult {
   CommandResult { exit_code: 2, stderr: "quakecard: {message}\n" }
 }
@@ -76,5 +85,118 @@ test "a reader that goes away ends the tool with 141" with scenarios {
     process = start_command("report example")
     process.close_output()
     expect process.wait_for_exit(1m) == 141
+  })
+}
+
+test "a rough first revision still counts when its alert moves on" with scenarios {
+  with_example(() => {
+    replace_rows(:cities, "Chilpancingo,283000")
+    replace_rows(:earthquakes, """
+      san-marcos,2026-03-01T12:00:00Z,16.8,-99.6
+      pinotepa,2026-03-01T12:00:40Z,16.3,-98.0
+      """)
+    replace_rows(:revisions, """
+      A,1,2026-03-01T12:00:05Z,2026-03-01T12:00:01Z,17.9,-100.4
+      A,2,2026-03-01T12:00:16Z,2026-03-01T12:00:00Z,16.8,-99.6
+      A,3,2026-03-01T12:00:48Z,2026-03-01T12:00:40Z,16.3,-98.0
+      """)
+    replace_rows(:forecasts, """
+      A,1,Chilpancingo,6
+      A,2,Chilpancingo,4
+      A,3,Chilpancingo,3
+      """)
+    replace_rows(:deliveries, "A,1,Chilpancingo,2026-03-01T12:00:07Z")
+    replace_rows(:shaking, """
+      san-marcos,Chilpancingo,6,2026-03-01T12:00:24Z
+      pinotepa,Chilpancingo,3,
+      """)
+
+    expect run_command("report example") == printed("""
+      Earthquake san-marcos, 2026-03-01T12:00:00Z
+
+      City           People  Shaking  Outcome  Warning  Lead  Detection  Delivery  Cause
+      Chilpancingo  283,000        6  timely   A/1      17 s        5 s       2 s  -
+
+      Outcome      Cities   People
+      timely            1  283,000
+      late              0        0
+      missed            0        0
+      unnecessary       0        0
+      quiet             0        0
+      unverified        0        0
+
+      Check A/1: its own estimate fits no earthquake, so it follows its alert.
+
+      Earthquake pinotepa, 2026-03-01T12:00:40Z
+
+      City           People  Shaking  Outcome  Warning  Lead  Detection  Delivery  Cause
+      Chilpancingo  283,000        3  quiet    -           -          -         -  -
+
+      Outcome      Cities   People
+      timely            0        0
+      late              0        0
+      missed            0        0
+      unnecessary       0        0
+      quiet             1  283,000
+      unverified        0        0
+      """)
+  })
+}
+
+test "a revision that fits nothing follows its alert for just 120 seconds" with scenarios {
+  with_example(() => {
+    replace_rows(:cities, """
+      Oaxaca,271000
+      Puebla,1692000
+      Toluca,911000
+      """)
+    replace_rows(:earthquakes, "san-marcos,2026-03-01T12:00:00Z,16.8,-99.6")
+    replace_rows(:revisions, """
+      A,1,2026-03-01T12:00:06Z,2026-03-01T12:00:00Z,16.8,-99.6
+      A,2,2026-03-01T12:02:06Z,2026-03-01T12:02:00Z,19.0,-104.0
+      A,3,2026-03-01T12:02:06.500000Z,2026-03-01T12:02:00Z,19.0,-104.0
+      A,4,2026-03-08T12:00:06Z,2026-03-08T12:00:00Z,19.0,-104.0
+      """)
+    replace_rows(:forecasts, """
+      A,1,Oaxaca,3
+      A,2,Puebla,5
+      A,3,Toluca,5
+      A,4,Oaxaca,5
+      """)
+    replace_rows(:deliveries, """
+      A,2,Puebla,2026-03-01T12:02:08Z
+      A,3,Toluca,2026-03-01T12:02:09Z
+      A,4,Oaxaca,2026-03-08T12:00:08Z
+      """)
+    replace_rows(:shaking, """
+      san-marcos,Oaxaca,3,
+      san-marcos,Puebla,3,
+      san-marcos,Toluca,3,
+      """)
+
+    expect run_command("report example") == printed("""
+      Earthquake san-marcos, 2026-03-01T12:00:00Z
+
+      City       People  Shaking  Outcome      Warning  Lead  Detection  Delivery  Cause
+      Oaxaca    271,000        3  quiet        -           -          -         -  -
+      Puebla  1,692,000        3  unnecessary  A/2         -      126 s       2 s  -
+      Toluca    911,000        3  quiet        -           -          -         -  -
+
+      Outcome      Cities     People
+      timely            0          0
+      late              0          0
+      missed            0          0
+      unnecessary       1  1,692,000
+      quiet             2  1,182,000
+      unverified        0          0
+
+      Check A/2: its own estimate fits no earthquake, so it follows its alert.
+
+      Revisions that match no earthquake
+
+      Revision  Issued                  Cities warned (unverified)
+      A/3       2026-03-01T12:02:06.5Z  Toluca
+      A/4       2026-03-08T12:00:06Z    Oaxaca
+      """)
   })
 }

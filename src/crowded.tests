@@ -41,7 +41,14 @@ fn World.about(self, sent: Sent) -> Quake? {
   subject = try @best(try placed.max_by(other => other.number))
   if @error(sent, subject) is not none { return subject }
   if @best(sent) is some(own) { return own }
-  if @start(subject).origin <= sent.issued { subject } else { none }
+
+  leaders = placed.filter(other => {
+    (other.issued - sent.issued).abs() <= 120
+      and @about(other) is some(quake)
+      and @start(quake).origin <= sent.issued
+  })
+
+  @about(try leaders.min_by(other => ((other.issued - sent.issued).abs(), other.number)))
 }
 
 // With none, this returns the unmatched revisions.
@@ -60,20 +67,29 @@ fn listing(entries: [Entry]) -> List<Text> {
   entries.map(entry => "{entry.id.alert}{entry.id.number} fits {entry.candidates.join(" ")}")
 }
 
-test "revisions are filed as the model files them" (seed: Int) {
-  for world in worlds(seed) {
-    review = world.review()
-    expect listing(review.unmatched) == world.listing(none)
-    expect review.events.size == Quake.all.size
-    for index, quake in world.catalog() {
-      event = review.events[index]
-      expect event.earthquake.id == quake.name
-      expect listing(event.entries) == world.listing(quake)
+fn World.expect_filing(self) {
+  review = @review()
+  expect listing(review.unmatched) == @listing(none)
+  expect review.events.size == Quake.all.size
+  for index, quake in @catalog() {
+    event = review.events[index]
+    expect event.earthquake.id == quake.name
+    expect listing(event.entries) == @listing(quake)
 
-      doubtful = world.filed_under(quake).filter(sent => world.fitting(sent) != [quake])
-      expect event.doubtful_entries().map(entry => entry.id.number)
-        == doubtful.map(sent => sent.number)
-    }
+    doubtful = @filed_under(quake).filter(sent => @fitting(sent) != [quake])
+    expect event.doubtful_entries().map(entry => entry.id.number)
+      == doubtful.map(sent => sent.number)
+  }
+}
+
+test "revisions are filed as the model files them" (seed: Int) {
+  for world in worlds(seed) { world.expect_filing() }
+}
+
+test "revisions about 120 seconds apart are filed as the model files them" (seed: Int) {
+  for world in worlds(seed) {
+    sent = world.sent.map(one => Sent { ..one, issued: one.issued + one.number % 2 * 120 })
+    World { ..world, sent }.expect_filing()
   }
 }
 

@@ -128,6 +128,57 @@ pub fn match_alert(revisions: [Estimate], catalog: [Source], criteria: Criteria)
     }
   }
 
+  // One that fits none goes with the nearest that it may follow, and is unmatched if there's none.
+  claim every at, revision in revisions {
+    if every earthquake in catalog { not revision.fits(earthquake, criteria) } {
+      follows_the_nearest(at, revisions, result, catalog, criteria)
+    }
+  }
+
   subject = revisions.filter_map(revision => revision.best_fit(catalog, criteria)).last()
   revisions.map(revision => match_revision(revision, subject, catalog, criteria))
+}
+
+spec fn follows_the_nearest(
+  at: Size,
+  revisions: [Estimate],
+  matches: [Match],
+  catalog: [Source],
+  criteria: Criteria,
+) -> Bool {
+  if matches.get(at)?.earthquake is none {
+    return every other in 0..revisions.size {
+      gap_to_follow(at, other, revisions, matches, catalog, criteria) is none
+    }
+  }
+
+  any leader in 0..revisions.size {
+    gap_to_follow(at, leader, revisions, matches, catalog, criteria) is some(least)
+      and matches[at].earthquake == matches[leader].earthquake
+      and every other in 0..revisions.size {
+        if gap_to_follow(at, other, revisions, matches, catalog, criteria) is some(gap) {
+          least < gap or (least == gap and leader <= other)
+        }
+      }
+  }
+}
+
+// Returns the time between two revisions, if the one at `at` may follow the one at `leader`.
+spec fn gap_to_follow(
+  at: Int,
+  leader: Int,
+  revisions: [Estimate],
+  matches: [Match],
+  catalog: [Source],
+  criteria: Criteria,
+) -> Duration? {
+  issued = try revisions.get(at)?.issued
+  followed = try revisions.get(leader)
+  earthquake = try catalog.get(try matches.get(leader)?.earthquake)
+  gap = (followed.issued - issued).abs()
+  if followed.fits(earthquake, criteria) and gap <= 120s and earthquake.origin <= issued {
+    gap
+  } else {
+    none
+  }
 }

@@ -3,8 +3,6 @@
 ## Open questions
 - **Can a warning be verified if only some of a city's strong stations have an onset?** Here it can, by the onsets that are known. So it can be timely though it came after a station with no onset began to shake, and nothing marks that. The alternative is to call it unverified.
 - **Should a revision that fits one earthquake best go to another, with its alert?** Here it does if it fits both, and the report says "Check". So a revision that describes a foreshock exactly, issued after the foreshock's strong shaking began, can be timely for the main shock. The alternative is to give each revision its own best fit, which misfiles rough early ones.
-- **How long can a revision that fits nothing follow its alert?** Here, for ever, and the report says "Check". One issued a week later about another region can make a quiet city's outcome unnecessary. The alternative is a time limit in the criteria.
-- **Which earthquake does it follow, if its alert moves on to a later one?** Here, only the later one, so it's unmatched if that hadn't begun. A city that it warned in time for the first is then missed, with no "Check". The alternative is to follow the nearest revision that fits.
 - **Who is blamed if a warning was issued too late, and also lost?** Here the cause is "not delivered", though instant delivery would only have made it late. The alternative is to name both causes.
 - **Should `explain` show unmatched revisions and "Check"?** Here only `report` does.
 - **What is a city that needed no warning and got none?** The spec's outcomes don't cover it, yet every city must have one. It gets a sixth, `quiet`.
@@ -22,6 +20,7 @@
 5. A revision counts for at most one earthquake, and never for one that hadn't begun.
 6. Detection and delivery delays add up to the city's whole wait, and neither is blamed for the other.
 7. Trying the threshold that was really used changes nothing, and a lower one never takes a timely warning away.
+8. A revision that fits nothing counts for an earthquake exactly when one of its alert's revisions that fits is filed there, and is the nearest in time of issue of those within 120 seconds whose earthquake had begun.
 
 ## Other rules
 - A warning that arrives just as strong shaking begins is late, even if the criteria ask for no lead.
@@ -30,7 +29,8 @@
 - Of two adequate warnings that arrive together, the one issued first gets the credit.
 - When a warning is lost and a later one arrives, the wait between them counts as delivery.
 - A revision fits an earthquake that had begun when it was issued, and is within both match limits. The best fit has the least sum of the two errors, each as a share of its limit. A tie goes to the earlier earthquake, and then to the first by id.
-- An alert is about the best fit of its highest-numbered revision that fits any earthquake. Another revision goes to its own best fit only if it doesn't fit that one. One that fits nothing follows its alert, if that earthquake had begun.
+- An alert is about the best fit of its highest-numbered revision that fits any earthquake. Another revision goes to its own best fit only if it doesn't fit that one.
+- Of two revisions that are equally near in time of issue, one that fits nothing follows the lower number. It passes over any whose earthquake hadn't begun when it was issued, and goes where the other is filed, which needn't be the other's best fit.
 - The report says "Check" for a matched revision that fits several earthquakes, or none.
 - Earthquakes are listed by origin and then id. Revisions, matched or not, are listed by time of issue, then alert, then number.
 - A city's usual delivery delay is the median of its recorded ones, including those of unmatched revisions, or the slower of the middle two.

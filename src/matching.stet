@@ -1,4 +1,6 @@
 // Decides which earthquake each revision of an alert was about.
+part following
+
 import ./criteria { Criteria }
 
 pub type Latitude = F64 where -90.0 <= it <= 90.0, "must be from -90 to 90"
@@ -73,7 +75,8 @@ fn Estimate.best_fit(self, catalog: [Source], criteria: Criteria) -> Size? {
     .min_by(index => (@misfit(catalog[index], criteria), catalog[index].origin))
 }
 
-// `subject` is the earthquake that the alert as a whole was about.
+// Leaves a revision that fits nothing unmatched. `subject` is the earthquake that the alert as a
+// whole was about.
 fn match_revision(
   revision: Estimate,
   subject: Size?,
@@ -87,25 +90,23 @@ fn match_revision(
   claim if any earthquake in catalog { revision.fits(earthquake, criteria) } {
     result.earthquake is some(index) and revision.fits(catalog[index], criteria)
   } else {
-    result.earthquake is none or result.earthquake == subject
+    result.earthquake is none
   }
 
   candidates = revision.candidates(catalog, criteria)
-  stays = subject is some(index)
-    and (candidates.has(index)
-      or (candidates.is_empty() and catalog[index].origin <= revision.issued))
+  stays = subject is some(index) and candidates.has(index)
   Match {
     earthquake: if stays { subject } else { revision.best_fit(catalog, criteria) },
     candidates,
   }
 }
 
-// Matches one alert's revisions, which are given oldest first.
+// Matches one alert's revisions, which are given with the lowest number first.
 //
 // Early estimates are rough, and between two close earthquakes the nearer is often the wrong one.
 // So the last revision that fits anything decides for the whole alert, and an earlier one only goes
 // its own way if it fits another earthquake and not that one, as when an alert for a foreshock is
-// revised to describe the main shock.
+// revised to describe the main shock. One that fits nothing follows the nearest in time that fits.
 pub fn match_alert(revisions: [Estimate], catalog: [Source], criteria: Criteria) -> List<Match> {
   claim result.size == revisions.size
   claim every at, found in result {
@@ -136,49 +137,6 @@ pub fn match_alert(revisions: [Estimate], catalog: [Source], criteria: Criteria)
   }
 
   subject = revisions.filter_map(revision => revision.best_fit(catalog, criteria)).last()
-  revisions.map(revision => match_revision(revision, subject, catalog, criteria))
-}
-
-spec fn follows_the_nearest(
-  at: Size,
-  revisions: [Estimate],
-  matches: [Match],
-  catalog: [Source],
-  criteria: Criteria,
-) -> Bool {
-  if matches.get(at)?.earthquake is none {
-    return every other in 0..revisions.size {
-      gap_to_follow(at, other, revisions, matches, catalog, criteria) is none
-    }
-  }
-
-  any leader in 0..revisions.size {
-    gap_to_follow(at, leader, revisions, matches, catalog, criteria) is some(least)
-      and matches[at].earthquake == matches[leader].earthquake
-      and every other in 0..revisions.size {
-        if gap_to_follow(at, other, revisions, matches, catalog, criteria) is some(gap) {
-          least < gap or (least == gap and leader <= other)
-        }
-      }
-  }
-}
-
-// Returns the time between two revisions, if the one at `at` may follow the one at `leader`.
-spec fn gap_to_follow(
-  at: Int,
-  leader: Int,
-  revisions: [Estimate],
-  matches: [Match],
-  catalog: [Source],
-  criteria: Criteria,
-) -> Duration? {
-  issued = try revisions.get(at)?.issued
-  followed = try revisions.get(leader)
-  earthquake = try catalog.get(try matches.get(leader)?.earthquake)
-  gap = (followed.issued - issued).abs()
-  if followed.fits(earthquake, criteria) and gap <= 120s and earthquake.origin <= issued {
-    gap
-  } else {
-    none
-  }
+  own = revisions.map(revision => match_revision(revision, subject, catalog, criteria))
+  with_followers(own, revisions, catalog, criteria)
 }

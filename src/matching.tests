@@ -89,3 +89,39 @@ test "an alert can move from a foreshock to the main shock" {
 test "a revision gets no credit for an earthquake that hadn't begun" {
   expect matched([estimate(-1s, -4s, 0.0), estimate(5s, 0s, 0.0)], [source(0s, 0.0)]) == [none, 0]
 }
+
+// This is 333 km from the earthquakes, so it fits none of them.
+fn stray(issued: Duration) -> Estimate { estimate(issued, 0s, 3.0) }
+
+test "a revision that fits nothing follows one up to 120 seconds before or after it" {
+  catalog = [source(0s, 0.0)]
+  fitting = estimate(200s, 0s, 0.0)
+  expect matched([fitting, stray(each(80s, 200s, 320s))], catalog) == [0, 0]
+  expect matched([fitting, stray(each(80s - 1us, 320s + 1us))], catalog) == [0, none]
+}
+
+test "a revision that only follows isn't followed in turn" {
+  expect matched([estimate(5s, 0s, 0.0), stray(100s), stray(200s)], [source(0s, 0.0)])
+    == [0, 0, none]
+}
+
+test "of two revisions that are equally near, the lower number is followed" {
+  catalog = [source(0s, 0.0), source(20s, 0.0)]
+  (one, other) = each((30s, 50s), (50s, 30s), (30s, 30s), (50s, 50s))
+  first = estimate(one, 0s, 0.0)
+  second = estimate(other, 20s, 0.0)
+  expect matched([first, second, stray(40s)], catalog) == [0, 1, 0]
+  expect matched([second, first, stray(40s)], catalog) == [1, 0, 1]
+}
+
+test "a nearer revision is passed over if its earthquake hadn't begun" {
+  catalog = [source(0s, 0.0), source(20s, 0.0)]
+  later = [estimate(21s, 20s, 0.0), estimate(60s, 0s, 0.0)]
+  expect matched([stray(20s - 1us)] + later, catalog) == [0, 1, 0]
+  expect matched([stray(20s)] + later, catalog) == [1, 1, 0]
+}
+
+test "a revision is followed to where it's filed, and not to its own best fit" {
+  catalog = [source(0s, 0.0), source(8s, 0.0)]
+  expect matched([stray(9s), estimate(10s, 7s, 0.0), estimate(20s, 0s, 0.0)], catalog) == [0, 0, 0]
+}

@@ -43,3 +43,10 @@ assert report.count("timely 1,250 1,250,000") == 100
 assert report.count("late 1,250 1,250,000") == 100
 assert sum(line.startswith("Outcome: timely.") for line in run("explain", ".", "c1")) == 100
 assert "missed 0 250,000 0 250,000,000" in run("what-if", ".", "7")
+
+# One alert has 200,000 revisions in 200 s, and every other one fits nothing and has to follow.
+write("revisions", "alert,revision,issued,origin,latitude,longitude",
+      (f"a,{r},{at(0, r / 1000)},{at(0, 0)},{16 + r % 2 * 9},-99" for r in range(200_000)))
+write("forecasts", "alert,revision,city,intensity", [])
+write("deliveries", "alert,revision,city,delivered", [])
+assert sum(line.endswith("follows its alert.") for line in run("report", ".")) == 100_000

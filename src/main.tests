@@ -200,3 +200,47 @@ test "a revision that fits nothing follows its alert for just 120 seconds" with 
       """)
   })
 }
+
+test "a lost warning that was already too late has both causes" with scenarios {
+  with_example(() => {
+    replace_rows(:cities, """
+      Acapulco,780000
+      Chilpancingo,283000
+      Puebla,1692000
+      Toluca,911000
+      """)
+    replace_rows(:earthquakes, "san-marcos,2026-03-01T12:00:00Z,16.8,-99.6")
+    replace_rows(:revisions, "A,1,2026-03-01T12:00:11Z,2026-03-01T12:00:00Z,16.8,-99.6")
+    replace_rows(:forecasts, """
+      A,1,Acapulco,6
+      A,1,Chilpancingo,6
+      A,1,Puebla,6
+      A,1,Toluca,6
+      """)
+    replace_rows(:deliveries, "")
+    replace_rows(:shaking, """
+      san-marcos,Acapulco,7,2026-03-01T12:00:10Z
+      san-marcos,Chilpancingo,6,2026-03-01T12:00:15.900000Z
+      san-marcos,Puebla,6,2026-03-01T12:00:16Z
+      san-marcos,Toluca,6,
+      """)
+
+    expect run_command("report example") == printed("""
+      Earthquake san-marcos, 2026-03-01T12:00:00Z
+
+      City             People  Shaking  Outcome  Warning  Lead  Detection  Delivery  Cause
+      Acapulco        780,000        7  missed   -           -       11 s         -  slow detection and not delivered
+      Chilpancingo    283,000        6  missed   -           -       11 s         -  slow detection and not delivered
+      Puebla        1,692,000        6  missed   -           -       11 s         -  not delivered
+      Toluca          911,000        6  missed   -           -       11 s         -  not delivered
+
+      Outcome      Cities     People
+      timely            0          0
+      late              0          0
+      missed            4  3,666,000
+      unnecessary       0          0
+      quiet             0          0
+      unverified        0          0
+      """)
+  })
+}

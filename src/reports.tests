@@ -1,6 +1,6 @@
 import ./criteria { Level }
 import ./helpers { coast, doublet, notice, send, shook, usual }
-import ./records { Records }
+import ./records { Records, city_key }
 
 test "empty records" {
   expect report(Review(Records.new(), usual)) == "No earthquakes are listed.\n"
@@ -47,9 +47,23 @@ test "unmatched alerts are marked if a delivery of theirs is assumed" {
   expect what_if_row(records, "unmatched") == "unmatched alerts 0 1 0 20{mark}"
 }
 
-// Tries a threshold of 3, and returns the row that begins with `start`, with single spaces.
+// Returns the row that begins with `start`, with single spaces.
+fn row(text: Str, start: Str) -> Text {
+  found = text.lines().first_where(one => one.starts_with(start)) else return "no such row"
+  found.words().list().join(" ")
+}
+
+// Tries a threshold of 3.
 fn what_if_row(records: Records, start: Str) -> Text {
-  text = what_if(Review(records, usual), 3)
-  row = text.lines().first_where(one => one.starts_with(start)) else return "no such row"
-  row.words().list().join(" ")
+  row(what_if(Review(records, usual), 3), start)
+}
+
+test "explain gives each lost revision the cause that it would have had alone" {
+  var records = doublet()
+  send(edit records, "A", 0s, "Puebla", notice(1, 25s, 5, none))
+  send(edit records, "A", 0s, "Puebla", notice(2, 26s, 5, none))
+  records.add_shaking("first", "Puebla", shook(6, 30s))
+  text = explain(Review(records, usual), city_key("Puebla"))
+  expect row(text, "A/1") == "A/1 5 -1 25 s - - missed not delivered"
+  expect row(text, "A/2") == "A/2 5 -1 26 s - - missed slow detection and not delivered"
 }

@@ -147,7 +147,9 @@ fn World.cause(self, case: Case) -> Cause? {
     :late => :slow_detection
     :missed if case.messages.is_empty() => :no_forecast
     :missed if adequate.is_empty() => :underestimated
-    :missed => :not_delivered
+    :missed if case.onset is none => :not_delivered
+    :missed if adequate.any(message => @is_early(message.issued, case)) => :not_delivered
+    :missed => :slow_detection_and_not_delivered
     else => none
   }
 }

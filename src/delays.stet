@@ -1,6 +1,6 @@
 // Splits a city's wait into detection and delivery, and says why a warning was late or missed.
 import ./criteria { Criteria }
-import ./grading { Evidence, is_in_time }
+import ./grading { Evidence, Notice, is_in_time }
 
 pub data Delays {
   // From the earthquake's origin until the first adequate warning for the city was issued.
@@ -11,11 +11,12 @@ pub data Delays {
 }
 
 pub type Cause =
-  | no_forecast     // No revision forecast anything for the city.
+  | no_forecast  // No revision forecast anything for the city.
   | underestimated  // Every forecast was too low.
   | slow_detection  // Even instant delivery would have been too late.
-  | slow_delivery   // An adequate warning was issued in time.
-  | not_delivered   // Adequate warnings were issued, and none arrived.
+  | slow_delivery  // An adequate warning was issued in time.
+  | not_delivered  // None arrived, though one was issued in time, or the onset is unknown.
+  | slow_detection_and_not_delivered  // None arrived, and instant delivery would have been late.
 
 fn first_issued(evidence: Evidence, criteria: Criteria) -> Moment? {
   evidence.notices
@@ -64,16 +65,32 @@ pub fn cause(evidence: Evidence, criteria: Criteria) -> Cause? {
   claim (result is not none) == (evidence.outcome(criteria) is :late | :missed)
 
   // A late warning is blamed on delivery if an adequate one was issued in time, else on detection.
-  claim if evidence.outcome(criteria) is :late and evidence.shaking?.onset is some(onset) {
-    if any notice in evidence.notices {
-      notice.is_adequate(evidence.shaking, criteria)
-        and notice.issued < onset
-        and onset - notice.issued >= criteria.min_lead
-    } {
+  claim if evidence.outcome(criteria) is :late {
+    if was_issued_in_time(evidence, criteria) {
       result == :slow_delivery
     } else {
       result == :slow_detection
     }
+  }
+
+  // A missed warning is blamed on each step that's known to have failed.
+  claim if evidence.outcome(criteria) is :missed {
+    if evidence.notices.is_empty() {
+      result == :no_forecast
+    } else if every notice in evidence.notices {
+      not notice.is_adequate(evidence.shaking, criteria)
+    } {
+      result == :underestimated
+    } else if evidence.shaking?.onset is none or was_issued_in_time(evidence, criteria) {
+      result == :not_delivered
+    } else {
+      result == :slow_detection_and_not_delivered
+    }
+  }
+
+  // Delivery is never blamed alone if even instant delivery would have left the city late.
+  claim if result == :slow_delivery or result == :not_delivered {
+    delivered_at_once(evidence).outcome(criteria) is not :late
   }
 
   outcome = evidence.outcome(criteria)
@@ -84,4 +101,19 @@ pub fn cause(evidence: Evidence, criteria: Criteria) -> Cause? {
 
   onset = evidence.shaking?.onset else panic("a warning is only late if the onset is known")
   if is_in_time(issued, onset, criteria) { :slow_delivery } else { :slow_detection }
+}
+
+spec fn was_issued_in_time(evidence: Evidence, criteria: Criteria) -> Bool {
+  evidence.shaking?.onset is some(onset) and any notice in evidence.notices {
+    notice.is_adequate(evidence.shaking, criteria)
+      and notice.issued < onset
+      and onset - notice.issued >= criteria.min_lead
+  }
+}
+
+spec fn delivered_at_once(evidence: Evidence) -> Evidence {
+  Evidence {
+    ..evidence,
+    notices: evidence.notices.map(notice => Notice { ..notice, delivered: notice.issued }),
+  }
 }

@@ -11,11 +11,12 @@ import ./review { Entry, Event, Review }
 import ./trial { Change, Trial }
 
 table describe(cause: Cause) -> Str {
-  :no_forecast    => "no forecast"
-  :underestimated => "underestimated"
-  :slow_detection => "slow detection"
-  :slow_delivery  => "slow delivery"
-  :not_delivered  => "not delivered"
+  :no_forecast                      => "no forecast"
+  :underestimated                   => "underestimated"
+  :slow_detection                   => "slow detection"
+  :slow_delivery                    => "slow delivery"
+  :not_delivered                    => "not delivered"
+  :slow_detection_and_not_delivered => "slow detection and not delivered"
 }
 
 fn heading(event: Event) -> Text {

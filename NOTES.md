@@ -3,7 +3,6 @@
 ## Open questions
 - **Can a warning be verified if only some of a city's strong stations have an onset?** Here it can, by the onsets that are known. So it can be timely though it came after a station with no onset began to shake, and nothing marks that. The alternative is to call it unverified.
 - **Should a revision that fits one earthquake best go to another, with its alert?** Here it does if it fits both, and the report says "Check". So a revision that describes a foreshock exactly, issued after the foreshock's strong shaking began, can be timely for the main shock. The alternative is to give each revision its own best fit, which misfiles rough early ones.
-- **Who is blamed if a warning was issued too late, and also lost?** Here the cause is "not delivered", though instant delivery would only have made it late. The alternative is to name both causes.
 - **Should `explain` show unmatched revisions and "Check"?** Here only `report` does.
 - **What is a city that needed no warning and got none?** The spec's outcomes don't cover it, yet every city must have one. It gets a sixth, `quiet`.
 - **What makes a warning adequate?** Here, its forecast for the city reaches the alert threshold. The criteria may also limit how far it understates strong shaking.
@@ -21,12 +20,14 @@
 6. Detection and delivery delays add up to the city's whole wait, and neither is blamed for the other.
 7. Trying the threshold that was really used changes nothing, and a lower one never takes a timely warning away.
 8. A revision that fits nothing counts for an earthquake exactly when one of its alert's revisions that fits is filed there, and is the nearest in time of issue of those within 120 seconds whose earthquake had begun.
+9. Delivery is never blamed alone when even instant delivery would have been too late.
 
 ## Other rules
 - A warning that arrives just as strong shaking begins is late, even if the criteria ask for no lead.
 - A forecast below the threshold is no warning, even if it was delivered.
 - A city that shook strongly and received no adequate warning is missed, even if its onset is unknown.
 - Of two adequate warnings that arrive together, the one issued first gets the credit.
+- If a missed city's onset is unknown, a lost warning's cause is just "not delivered". In `explain`, each revision's cause goes by its own time of issue.
 - When a warning is lost and a later one arrives, the wait between them counts as delivery.
 - A revision fits an earthquake that had begun when it was issued, and is within both match limits. The best fit has the least sum of the two errors, each as a share of its limit. A tie goes to the earlier earthquake, and then to the first by id.
 - An alert is about the best fit of its highest-numbered revision that fits any earthquake. Another revision goes to its own best fit only if it doesn't fit that one.

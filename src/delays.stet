@@ -97,10 +97,12 @@ pub fn cause(evidence: Evidence, criteria: Criteria) -> Cause? {
   if outcome is not :late | :missed { return none }
   if evidence.notices.is_empty() { return :no_forecast }
   issued = first_issued(evidence, criteria) else return :underestimated
-  if outcome is :missed { return :not_delivered }
+  is_slow = evidence.shaking?.onset is some(onset) and not is_in_time(issued, onset, criteria)
+  if outcome is :late {
+    return if is_slow { :slow_detection } else { :slow_delivery }
+  }
 
-  onset = evidence.shaking?.onset else panic("a warning is only late if the onset is known")
-  if is_in_time(issued, onset, criteria) { :slow_delivery } else { :slow_detection }
+  if is_slow { :slow_detection_and_not_delivered } else { :not_delivered }
 }
 
 spec fn was_issued_in_time(evidence: Evidence, criteria: Criteria) -> Bool {

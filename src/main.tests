@@ -244,3 +244,65 @@ test "a lost warning that was already too late has both causes" with scenarios {
       """)
   })
 }
+
+test "a timely city is pointed out if a strong station has no onset" with scenarios {
+  with_example(() => {
+    replace_rows(:cities, """
+      Toluca,911000
+      Acapulco,780000
+      Chilpancingo,283000
+      Puebla,1692000
+      """)
+    replace_rows(:earthquakes, "san-marcos,2026-03-01T12:00:00Z,16.8,-99.6")
+    replace_rows(:revisions, """
+      A,1,2026-03-01T12:00:06Z,2026-03-01T12:00:01Z,17.9,-100.4
+      A,2,2026-03-01T12:00:11Z,2026-03-01T12:00:00Z,16.8,-99.6
+      """)
+    replace_rows(:forecasts, """
+      A,1,Acapulco,6
+      A,2,Chilpancingo,6
+      A,2,Puebla,6
+      A,2,Toluca,6
+      """)
+    replace_rows(:deliveries, """
+      A,1,Acapulco,2026-03-01T12:00:08Z
+      A,2,Chilpancingo,2026-03-01T12:00:13Z
+      A,2,Puebla,2026-03-01T12:00:13Z
+      A,2,Toluca,2026-03-01T12:00:14Z
+      """)
+    replace_rows(:shaking, """
+      san-marcos,Acapulco,7,2026-03-01T12:00:10Z
+      san-marcos,Acapulco,6,
+      san-marcos,Chilpancingo,6,2026-03-01T12:00:24Z
+      san-marcos,Chilpancingo,4.9,
+      san-marcos,Chilpancingo,,
+      san-marcos,Puebla,6,2026-03-01T12:01:14Z
+      san-marcos,Puebla,5,
+      san-marcos,Toluca,5,2026-03-01T12:01:20Z
+      san-marcos,Toluca,6,
+      san-marcos,Toluca,7,
+      """)
+
+    expect run_command("report example") == printed("""
+      Earthquake san-marcos, 2026-03-01T12:00:00Z
+
+      City             People  Shaking  Outcome  Warning  Lead  Detection  Delivery  Cause
+      Toluca          911,000        7  timely   A/2      66 s       11 s       3 s  -
+      Acapulco        780,000        7  late     A/1       2 s        6 s       2 s  slow detection
+      Chilpancingo    283,000        6  timely   A/2      11 s       11 s       2 s  -
+      Puebla        1,692,000        6  timely   A/2      61 s       11 s       2 s  -
+
+      Outcome      Cities     People
+      timely            3  2,886,000
+      late              1    780,000
+      missed            0          0
+      unnecessary       0          0
+      quiet             0          0
+      unverified        0          0
+
+      Check A/1: its own estimate fits no earthquake, so it follows its alert.
+      Check Toluca: a station that shook strongly has no onset.
+      Check Puebla: a station that shook strongly has no onset.
+      """)
+  })
+}

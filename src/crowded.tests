@@ -181,6 +181,45 @@ test "every column of every card matches the model" (seed: Int) {
   }
 }
 
+fn World.revision_checks(self, revisions: [Sent]) -> List<Text> {
+  revisions.filter_map(sent => {
+    start = "Check {sent.alert}/{sent.number}"
+    match @fitting(sent).map(quake => quake.name) {
+      [] => "{start}: its own estimate fits no earthquake, so it follows its alert."
+      [_] => none
+      names => "{start}: its estimate fits {names.join(" and ")}."
+    }
+  })
+}
+
+fn World.town_checks(self, quake: Quake, towns: [Town]) -> List<Text> {
+  gaps = @stations.filter(one => one.quake == quake and one.peak >= strong and one.onset is none)
+  towns
+    .filter(town => @outcome(@case(quake, town), @rules.threshold) is :timely)
+    .filter(town => gaps.any(one => one.town == town))
+    .map(town => "Check {town}: a station that shook strongly has no onset.")
+}
+
+// Returns the "Check" lines under each earthquake's heading.
+fn checks(text: Str) -> List<List<Text>> {
+  var found = List<List<Text>>()
+  for line in text.lines() {
+    if line.starts_with("Earthquake ") { found.push([]) }
+    if line.starts_with("Check ") { found[found.size - 1].push(line) }
+  }
+
+  found
+}
+
+test "the report has just the model's doubts, in order" (seed: Int) {
+  set_time_limit(120s)
+  for world in worlds(seed) {
+    expect checks(reports.report(world.review())) == world.catalog().map(
+      quake => world.revision_checks(world.filed_under(quake)) + world.town_checks(quake, Town.all)
+    )
+  }
+}
+
 test "a city that shook strongly is graded the same without its weak stations" (seed: Int) {
   for world in worlds(seed) {
     review = world.review()

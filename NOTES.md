@@ -1,7 +1,6 @@
 # Notes
 
 ## Open questions
-- **Can a warning be verified if only some of a city's strong stations have an onset?** Here it can, by the onsets that are known. So it can be timely though it came after a station with no onset began to shake, and nothing marks that. The alternative is to call it unverified.
 - **Should a revision that fits one earthquake best go to another, with its alert?** Here it does if it fits both, and the report says "Check". So a revision that describes a foreshock exactly, issued after the foreshock's strong shaking began, can be timely for the main shock. The alternative is to give each revision its own best fit, which misfiles rough early ones.
 - **Should `explain` show unmatched revisions and "Check"?** Here only `report` does.
 - **What is a city that needed no warning and got none?** The spec's outcomes don't cover it, yet every city must have one. It gets a sixth, `quiet`.
@@ -32,7 +31,7 @@
 - A revision fits an earthquake that had begun when it was issued, and is within both match limits. The best fit has the least sum of the two errors, each as a share of its limit. A tie goes to the earlier earthquake, and then to the first by id.
 - An alert is about the best fit of its highest-numbered revision that fits any earthquake. Another revision goes to its own best fit only if it doesn't fit that one.
 - Of two revisions that are equally near in time of issue, one that fits nothing follows the lower number. It passes over any whose earthquake hadn't begun when it was issued, and goes where the other is filed, which needn't be the other's best fit.
-- The report says "Check" for a matched revision that fits several earthquakes, or none.
+- An earthquake's "Check" lines are for its revisions first, and then for its cities, in the order of cities.csv. Only a timely city gets one, and never for a weak station or a row with no intensity.
 - Earthquakes are listed by origin and then id. Revisions, matched or not, are listed by time of issue, then alert, then number.
 - A city's usual delivery delay is the median of its recorded ones, including those of unmatched revisions, or the slower of the middle two.
 - Under another threshold, a lost warning stays lost. If a city was due a warning for an earthquake and nothing reached it, no delivery is assumed.

@@ -6,7 +6,7 @@ import ./criteria { Intensity }
 import ./delays { Cause }
 import ./grading { Evidence, Notice, Outcome }
 import ./layout { columns, level, line, seconds }
-import ./records { CityKey }
+import ./records { City, CityKey }
 import ./review { Entry, Event, Review }
 import ./trial { Change, Trial }
 
@@ -32,7 +32,8 @@ pub fn report(review: Review) -> Text {
   for event in review.events {
     card = Card(review, event)
     sections.extend([heading(event), grade_table(card), tally_table(card)])
-    doubts = event.doubtful_entries().map(entry => doubt(entry))
+    doubts = event.doubtful_entries().map(entry => revision_doubt(entry))
+      + review.doubtful_cities(event).map(city => city_doubt(city))
     if not doubts.is_empty() { sections.push(doubts.join("")) }
   }
 
@@ -85,12 +86,16 @@ fn tally_table(card: Card) -> Text {
   columns([("Outcome", :left), ("Cities", :right), ("People", :right)], rows)
 }
 
-fn doubt(entry: Entry) -> Text {
+fn revision_doubt(entry: Entry) -> Text {
   if entry.candidates.is_empty() {
     line("Check {label(entry)}: its own estimate fits no earthquake, so it follows its alert.")
   } else {
     line("Check {label(entry)}: its estimate fits {entry.candidates.join(" and ")}.")
   }
+}
+
+fn city_doubt(city: City) -> Text {
+  line("Check {city.name}: a station that shook strongly has no onset.")
 }
 
 fn unmatched_table(review: Review) -> Text {

@@ -148,6 +148,29 @@ pub fn Event.doubtful_entries(self) -> List<Entry> {
   @entries.filter(entry => entry.candidates != [@earthquake.id])
 }
 
+// Returns whether the city is timely by the known onsets, though a strong station has none.
+pub fn Event.is_doubtful_city(self, city: CityKey, criteria: Criteria) -> Bool {
+  claim result
+    == (@evidence(city, criteria).outcome(criteria) is :timely
+      and @earthquake.stations.get(city) is some(recorded)
+      and any station in recorded {
+        station.peak >= criteria.strong_shaking and station.onset is none
+      })
+
+  stations = @earthquake.stations.get(city) else return false
+  stations.any(station => station.is_strong(criteria) and station.onset is none)
+    and @evidence(city, criteria).outcome(criteria) is :timely
+}
+
+// Returns those cities, in the order that they're listed.
+pub fn Review.doubtful_cities(self, event: Event) -> List<City> {
+  @cities.filter_map((key, city) => if event.is_doubtful_city(key, @criteria) {
+    city
+  } else {
+    none
+  })
+}
+
 // Returns the cities that received a warning from this revision.
 pub fn Review.cities_warned_by(self, entry: Entry) -> List<City> {
   @cities.filter_map((key, city) => {

@@ -5,6 +5,7 @@ import ./criteria { Level }
 import ./delays { Cause }
 import ./grading { Outcome }
 import ./helpers { at }
+import ./records { city_key }
 import ./reports
 import ./review { Entry }
 import ./trial { Trial }
@@ -217,6 +218,39 @@ test "the report has just the model's doubts, in order" (seed: Int) {
     expect checks(reports.report(world.review())) == world.catalog().map(
       quake => world.revision_checks(world.filed_under(quake)) + world.town_checks(quake, Town.all)
     )
+  }
+}
+
+fn World.forecasting(self, quake: Quake?, town: Town) -> List<Sent> {
+  @filed_under(quake).filter(sent => sent.forecasts.any(one => one.town == town))
+}
+
+// Returns the word at `position` in each line that has one of these beginnings.
+fn words_at(text: Str, position: Int, starts: [Str]) -> List<Text> {
+  text.lines()
+    .filter(line => starts.any(start => line.starts_with(start)))
+    .filter_map(line => "{try line.words().get(position)}")
+}
+
+test "explain has every revision for its city, and the report's outcomes and doubts" (seed: Int) {
+  set_time_limit(120s)
+  for world in worlds(seed) {
+    review = world.review()
+    report = reports.report(review)
+    for town in Town.all {
+      text = reports.explain(review, city_key(town.name))
+      expect words_at(text, 1, ["Outcome:"])
+        == words_at(report, 3, [town.name]).map(outcome => "{outcome}.")
+      expect checks(text) == world.catalog().map(
+        quake => world.revision_checks(world.forecasting(quake, town))
+          + world.town_checks(quake, [town])
+      )
+
+      unmatched = world.forecasting(none, town)
+      listed = world.catalog().flat_map(quake => world.forecasting(quake, town)) + unmatched
+      expect words_at(text, 0, ["a/", "b/"]) == listed.map(sent => "{sent.alert}/{sent.number}")
+      expect text.contains("Revisions that match no earthquake") == not unmatched.is_empty()
+    }
   }
 }
 

@@ -2,7 +2,6 @@
 
 ## Open questions
 - **Should a revision that fits one earthquake best go to another, with its alert?** Here it does if it fits both, and the report says "Check". So a revision that describes a foreshock exactly, issued after the foreshock's strong shaking began, can be timely for the main shock. The alternative is to give each revision its own best fit, which misfiles rough early ones.
-- **Should `explain` show unmatched revisions and "Check"?** Here only `report` does.
 - **What is a city that needed no warning and got none?** The spec's outcomes don't cover it, yet every city must have one. It gets a sixth, `quiet`.
 - **What makes a warning adequate?** Here, its forecast for the city reaches the alert threshold. The criteria may also limit how far it understates strong shaking.
 - **Does a later, lower revision take a warning back?** Here it doesn't, since the sirens have sounded. There are no cancellations.
@@ -20,6 +19,7 @@
 7. Trying the threshold that was really used changes nothing, and a lower one never takes a timely warning away.
 8. A revision that fits nothing counts for an earthquake exactly when one of its alert's revisions that fits is filed there, and is the nearest in time of issue of those within 120 seconds whose earthquake had begun.
 9. Delivery is never blamed alone when even instant delivery would have been too late.
+10. `report` and `explain` agree on a city's outcome and on its doubts.
 
 ## Other rules
 - A warning that arrives just as strong shaking begins is late, even if the criteria ask for no lead.
@@ -33,6 +33,7 @@
 - Of two revisions that are equally near in time of issue, one that fits nothing follows the lower number. It passes over any whose earthquake hadn't begun when it was issued, and goes where the other is filed, which needn't be the other's best fit.
 - An earthquake's "Check" lines are for its revisions first, and then for its cities, in the order of cities.csv. Only a timely city gets one, and never for a weak station or a row with no intensity.
 - Earthquakes are listed by origin and then id. Revisions, matched or not, are listed by time of issue, then alert, then number.
+- `explain` lists an unmatched revision if it has any forecast for the city, even one below the threshold or one that never arrived.
 - A city's usual delivery delay is the median of its recorded ones, including those of unmatched revisions, or the slower of the middle two.
 - Under another threshold, a lost warning stays lost. If a city was due a warning for an earthquake and nothing reached it, no delivery is assumed.
 - `what-if` marks an outcome as estimated if it would differ had the unsent warnings arrived sooner, later or never, and then lists it even if it's unchanged. The row of unmatched alerts is marked if it counts an assumed delivery.

@@ -1,4 +1,5 @@
 // How values and tables look in the reports.
+import time
 import unicode
 import ./criteria { Level }
 
@@ -14,6 +15,11 @@ pub fn seconds(duration: Duration?) -> Text {
 }
 
 type ExactSeconds = Decimal(6)
+
+pub fn utc(moment: Moment?) -> Text {
+  known = moment else return "-"
+  "{time.Timestamp.of(known)}"
+}
 
 // Names come from the input, so every line goes through format_table, which disarms control
 // characters.

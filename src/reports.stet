@@ -1,11 +1,10 @@
 // Writes the library's results as text for people.
-import time
 import ./card { Card, Grade, Tally }
 import ./comparison { Comparison }
 import ./criteria { Intensity }
 import ./delays { Cause }
 import ./grading { Evidence, Notice, Outcome }
-import ./layout { columns, level, line, seconds }
+import ./layout { columns, level, line, seconds, utc }
 import ./records { City, CityKey }
 import ./review { Entry, Event, Review }
 import ./trial { Change, Trial }
@@ -19,8 +18,10 @@ table describe(cause: Cause) -> Str {
   :slow_detection_and_not_delivered => "slow detection and not delivered"
 }
 
+const unmatched_heading = "Revisions that match no earthquake"
+
 fn heading(event: Event) -> Text {
-  line("Earthquake {event.earthquake.id}, {time.Timestamp.of(event.earthquake.source.origin)}")
+  line("Earthquake {event.earthquake.id}, {utc(event.earthquake.source.origin)}")
 }
 
 fn label(entry: Entry) -> Text { "{entry.id.alert}/{entry.id.number}" }
@@ -39,7 +40,7 @@ pub fn report(review: Review) -> Text {
 
   if review.events.is_empty() { sections.push(line("No earthquakes are listed.")) }
   if not review.unmatched.is_empty() {
-    sections.extend([line("Revisions that match no earthquake"), unmatched_table(review)])
+    sections.extend([line(unmatched_heading), unmatched_table(review)])
   }
 
   sections.join("\n")
@@ -102,14 +103,14 @@ fn unmatched_table(review: Review) -> Text {
   var rows = List<List<Text>>()
   for entry in review.unmatched {
     warned = review.cities_warned_by(entry).map(city => city.name)
-    issued = time.Timestamp.of(entry.revision.estimate.issued)
-    rows.push([label(entry), "{issued}", if warned.is_empty() { "-" } else { warned.join("; ") }])
+    issued = utc(entry.revision.estimate.issued)
+    rows.push([label(entry), issued, if warned.is_empty() { "-" } else { warned.join("; ") }])
   }
 
   columns([("Revision", :left), ("Issued", :left), ("Cities warned (unverified)", :left)], rows)
 }
 
-// Returns every revision's forecast for one city, earthquake by earthquake.
+// Returns every revision's forecast for one city, earthquake by earthquake, and then unmatched.
 pub fn explain(review: Review, city: CityKey) -> Text {
   require review.cities.has(city)
 
@@ -123,6 +124,20 @@ pub fn explain(review: Review, city: CityKey) -> Text {
 
     rows = comparison.compare(evidence, review.criteria)
     if not rows.is_empty() { sections.push(comparison_table(rows, evidence.origin)) }
+
+    var doubts = event.doubtful_entries()
+      .filter(entry => entry.revision.notices.has(city))
+      .map(entry => revision_doubt(entry))
+    if event.is_doubtful_city(city, review.criteria) {
+      doubts.push(city_doubt(review.cities[city]))
+    }
+
+    if not doubts.is_empty() { sections.push(doubts.join("")) }
+  }
+
+  unmatched = review.unmatched.filter_map(entry => entry.revision.notices.get(city))
+  if not unmatched.is_empty() {
+    sections.extend([line(unmatched_heading), notice_table(unmatched)])
   }
 
   sections.join("\n")
@@ -161,6 +176,18 @@ fn comparison_row(row: Comparison, origin: Moment) -> List<Text> {
     row.outcome.name,
     if row.cause is some(cause) { describe(cause) } else { "-" },
   ]
+}
+
+// With no origin to count from, this gives times in full.
+fn notice_table(notices: [Notice]) -> Text {
+  columns(
+    [("Revision", :left), ("Forecast", :right), ("Issued", :left), ("Arrived", :left)],
+    notices.map(notice => notice_row(notice)),
+  )
+}
+
+fn notice_row(notice: Notice) -> List<Text> {
+  [notice_label(notice), level(notice.forecast), utc(notice.issued), utc(notice.delivered)]
 }
 
 // Returns the outcomes that another threshold would have changed, and the totals either way.

@@ -12,3 +12,5 @@ Outcome: timely. Shaking reached 5.1, with its onset at 39 s.
 
 Revision  Forecast  Error  Issued  Arrived  Lead  Taken alone  Cause
 B/1            4.8   -0.3     7 s      9 s  30 s  timely       -
+
+Check B/1: its estimate fits san-marcos and copala.

@@ -423,3 +423,43 @@ test "explain gives the city's doubts, and its unmatched revisions" with scenari
       """)
   })
 }
+
+test "a full delivery log is accepted, and only its times need a forecast" with scenarios {
+  with_example(() => {
+    replace_rows(:cities, """
+      Chilpancingo,283000
+      Oaxaca,271000
+      """)
+    replace_rows(:earthquakes, "san-marcos,2026-03-01T12:00:00Z,16.8,-99.6")
+    replace_rows(:revisions, "A,1,2026-03-01T12:00:06Z,2026-03-01T12:00:00Z,16.8,-99.6")
+    replace_rows(:forecasts, "A,1,Chilpancingo,6")
+    replace_rows(:deliveries, """
+      A,1,Chilpancingo,2026-03-01T12:00:08Z
+      A,1,Oaxaca,
+      """)
+    replace_rows(:shaking, """
+      san-marcos,Chilpancingo,6,2026-03-01T12:00:24Z
+      san-marcos,Oaxaca,5,2026-03-01T12:01:10Z
+      """)
+
+    expect run_command("report example") == printed("""
+      Earthquake san-marcos, 2026-03-01T12:00:00Z
+
+      City           People  Shaking  Outcome  Warning  Lead  Detection  Delivery  Cause
+      Chilpancingo  283,000        6  timely   A/1      16 s        6 s       2 s  -
+      Oaxaca        271,000        5  missed   -           -          -         -  no forecast
+
+      Outcome      Cities   People
+      timely            1  283,000
+      late              0        0
+      missed            1  271,000
+      unnecessary       0        0
+      quiet             0        0
+      unverified        0        0
+      """)
+
+    replace_rows(:deliveries, "A,1,Oaxaca,\nA,1,Oaxaca,2026-03-01T12:00:08Z")
+    expect run_command("report example")
+      == refused("deliveries.csv: this revision has no forecast for this city, on line 3")
+  })
+}

@@ -209,8 +209,13 @@ pub fn Records.add_forecast(edit self, id: RevisionId, city: Str, forecast: Inte
 pub fn Records.add_delivery(edit self, id: RevisionId, city: Str, arrived: Moment?) {
   spec before = (old self).notice(id, city_key(city))
 
-  claim succeeds == (before is some(known) and not (arrived is some(at) and at < known.issued))
-  claim if succeeds {
+  claim if arrived is some(at) {
+    succeeds == (before is some(known) and known.issued <= at)
+  } else {
+    succeeds == (@cities.has(city_key(city)) and @revisions.has(id)) and identical(self, old self)
+  }
+
+  claim if succeeds and arrived is not none {
     @notice(id, city_key(city)) is some(after)
       and after.forecast == before?.forecast
       and is_no_later(after.delivered, arrived)

@@ -39,7 +39,7 @@
 - `what-if` marks an outcome as estimated if it would differ had the unsent warnings arrived sooner, later or never, and then lists it even if it's unchanged. The row of unmatched alerts is marked if it counts an assumed delivery.
 - Several rows of shaking for a city give their highest intensity, and the earliest onset of those that shook strongly. A weaker row's onset is ignored. Several deliveries of a revision give the earliest. Any other repeated row is refused.
 - A row of shaking with an empty intensity is no data.
-- A row with an empty intensity or delivery time is checked like any other. Its city and earthquake have to be listed, and a delivery needs that revision's forecast for the city.
+- A row with an empty intensity or delivery time still needs its city, and its earthquake or revision, to be listed.
 - City names ignore case and Unicode form, but not accents, invisible characters or the spacing between words, so two such spellings in cities.csv are two cities. Ids of alerts and earthquakes are exact.
 - Every CSV file is UTF-8 and needs its header. Extra columns are ignored, but a repeated heading or an unknown criterion is refused. So is a link to a file outside the folder.
 - An intensity has at most nine decimal places, and a city at most 4,294,967,295 people. Times are cut to the microsecond.

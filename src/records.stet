@@ -205,7 +205,7 @@ pub fn Records.add_forecast(edit self, id: RevisionId, city: Str, forecast: Inte
 }
 
 // If a revision reached a city by several channels, the earliest counts. A delivery that never
-// arrived adds nothing, but it still has to be of a listed forecast.
+// arrived adds nothing, and needs no forecast, but its revision and city have to be listed.
 pub fn Records.add_delivery(edit self, id: RevisionId, city: Str, arrived: Moment?) {
   spec before = (old self).notice(id, city_key(city))
 
@@ -232,8 +232,8 @@ pub fn Records.add_delivery(edit self, id: RevisionId, city: Str, arrived: Momen
 
   key = @find_city(city)
   edit revision = @revisions.get(id) else fail Problem.unknown_revision
-  edit notice = revision.notices.get(key) else fail Problem.unknown_forecast
   delivered = arrived else return
+  edit notice = revision.notices.get(key) else fail Problem.unknown_forecast
   if delivered < notice.issued { fail Problem.delivered_before_issued }
   notice.delivered = min(notice.delivered else delivered, delivered)
 }

@@ -69,7 +69,12 @@ test "a delivery names what's listed, even if it has no time" {
   expect refusal(:deliveries, "{header}\nZ,9,Nowhere,{time}") == "this city isn't listed, on line 2"
   expect refusal(:deliveries, "{header}\nZ,9,Puebla,{time}")
     == "this revision isn't listed, on line 2"
-  expect refusal(:deliveries, "{header}\nA,1,Toluca,{time}")
+}
+
+test "a delivery only needs a forecast if it has a time" {
+  start = "alert,revision,city,delivered\nA,1,Toluca,"
+  expect refusal(:deliveries, start) == "accepted"
+  expect refusal(:deliveries, "{start}2026-03-01T12:00:06Z")
     == "this revision has no forecast for this city, on line 2"
 }
 

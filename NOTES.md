@@ -1,13 +1,7 @@
 # Notes
 
 ## Open questions
-- **Should a revision that fits one earthquake best go to another, with its alert?** Here it does if it fits both, and the report says "Check". So a revision that describes a foreshock exactly, issued after the foreshock's strong shaking began, can be timely for the main shock. The alternative is to give each revision its own best fit, which misfiles rough early ones.
-- **What is a city that needed no warning and got none?** The spec's outcomes don't cover it, yet every city must have one. It gets a sixth, `quiet`.
-- **What makes a warning adequate?** Here, its forecast for the city reaches the alert threshold. The criteria may also limit how far it understates strong shaking.
-- **Does a later, lower revision take a warning back?** Here it doesn't, since the sirens have sounded. There are no cancellations.
-- **Does a warning for one earthquake count for another, seconds later?** Here it doesn't, so the second can be missed though people had already taken cover.
-- **Is an alert that matches no earthquake a false alarm?** It has no shaking data, so it's listed apart, and the cities that it warned are unverified.
-- **When would a warning that was never sent have arrived?** A lower threshold needs an answer. Here it takes the city's usual delivery delay, and the result is marked as an estimate.
+None.
 
 ## Rules that must always hold
 1. A revision issued after strong shaking began never counts as timely.
@@ -22,6 +16,11 @@
 10. `report` and `explain` agree on a city's outcome and on its doubts.
 
 ## Other rules
+- A warning is adequate if its forecast for the city reaches the alert threshold, and understates strong shaking by no more than the criteria allow.
+- A city that needed no warning and got none is `quiet`, so that every city has an outcome.
+- A later, lower revision doesn't take a warning back, since the sirens have sounded. There are no cancellations.
+- A warning counts only for its own earthquake, so a second one can be missed though people had already taken cover.
+- An alert that matches no earthquake isn't a false alarm. It's listed apart, and the cities that it warned are unverified.
 - A warning that arrives just as strong shaking begins is late, even if the criteria ask for no lead.
 - A forecast below the threshold is no warning, even if it was delivered.
 - A city that shook strongly and received no adequate warning is missed, even if its onset is unknown.
@@ -29,12 +28,12 @@
 - If a missed city's onset is unknown, a lost warning's cause is just "not delivered". In `explain`, each revision's cause goes by its own time of issue.
 - When a warning is lost and a later one arrives, the wait between them counts as delivery.
 - A revision fits an earthquake that had begun when it was issued, and is within both match limits. The best fit has the least sum of the two errors, each as a share of its limit. A tie goes to the earlier earthquake, and then to the first by id.
-- An alert is about the best fit of its highest-numbered revision that fits any earthquake. Another revision goes to its own best fit only if it doesn't fit that one.
+- An alert is about the best fit of its highest-numbered revision that fits any earthquake. Another revision goes to its own best fit only if it doesn't fit that one. So one that describes a foreshock exactly can count for the main shock, with its "Check".
 - Of two revisions that are equally near in time of issue, one that fits nothing follows the lower number. It passes over any whose earthquake hadn't begun when it was issued, and goes where the other is filed, which needn't be the other's best fit.
 - An earthquake's "Check" lines are for its revisions first, and then for its cities, in the order of cities.csv. Only a timely city gets one, and never for a weak station or a row with no intensity.
 - Earthquakes are listed by origin and then id. Revisions, matched or not, are listed by time of issue, then alert, then number.
 - `explain` lists an unmatched revision if it has any forecast for the city, even one below the threshold or one that never arrived.
-- A city's usual delivery delay is the median of its recorded ones, including those of unmatched revisions, or the slower of the middle two.
+- Under a lower threshold, a warning that was never sent takes the city's usual delivery delay. That is the median of its recorded ones, including those of unmatched revisions, or the slower of the middle two.
 - Under another threshold, a lost warning stays lost. If a city was due a warning for an earthquake and nothing reached it, no delivery is assumed.
 - `what-if` marks an outcome as estimated if it would differ had the unsent warnings arrived sooner, later or never, and then lists it even if it's unchanged. The row of unmatched alerts is marked if it counts an assumed delivery.
 - Several rows of shaking for a city give their highest intensity, and the earliest onset of those that shook strongly. A weaker row's onset is ignored. Several deliveries of a revision give the earliest. Any other repeated row is refused.

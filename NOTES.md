@@ -11,7 +11,7 @@ None.
 5. A revision counts for at most one earthquake, and never for one that hadn't begun.
 6. Detection and delivery delays add up to the city's whole wait, and neither is blamed for the other.
 7. Trying the threshold that was really used changes nothing, and a lower one never takes a timely warning away.
-8. A revision that fits nothing counts for an earthquake exactly when one of its alert's revisions that fits is filed there, and is the nearest in time of issue of those within 120 seconds whose earthquake had begun.
+8. A revision that fits nothing counts for an earthquake exactly when one of its alert's revisions that fits is filed there, and is the nearest in time of issue of those within 120 seconds whose earthquake had begun. A tie goes to the lower number.
 9. Delivery is never blamed alone when even instant delivery would have been too late.
 10. `report` and `explain` agree on a city's outcome and on its doubts.
 
@@ -29,7 +29,6 @@ None.
 - When a warning is lost and a later one arrives, the wait between them counts as delivery.
 - A revision fits an earthquake that had begun when it was issued, and is within both match limits. The best fit has the least sum of the two errors, each as a share of its limit. A tie goes to the earlier earthquake, and then to the first by id.
 - An alert is about the best fit of its highest-numbered revision that fits any earthquake. Another revision goes to its own best fit only if it doesn't fit that one. So one that describes a foreshock exactly can count for the main shock, with its "Check".
-- Of two revisions that are equally near in time of issue, one that fits nothing follows the lower number. It passes over any whose earthquake hadn't begun when it was issued, and goes where the other is filed, which needn't be the other's best fit.
 - An earthquake's "Check" lines are for its revisions first, and then for its cities, in the order of cities.csv. Only a timely city gets one, and never for a weak station or a row with no intensity.
 - Earthquakes are listed by origin and then id. Revisions, matched or not, are listed by time of issue, then alert, then number.
 - `explain` lists an unmatched revision if it has any forecast for the city, even one below the threshold or one that never arrived.

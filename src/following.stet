@@ -39,6 +39,8 @@ fn Leaders.nearest(self, issued: Moment) -> Leader? {
   }
 
   split = @all.partition_point(leader => leader.issued <= issued)
+
+  // The earlier side starts at the lowest position of those that were issued last.
   latest = @all[..split].last()?.issued else issued
   start = @all.partition_point(leader => leader.issued < latest)
   end = @all.partition_point(leader => leader.issued - issued <= max_gap)

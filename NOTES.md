@@ -14,6 +14,9 @@ None.
 8. A revision that fits nothing counts for an earthquake exactly when one of its alert's revisions that fits is filed there, and is the nearest in time of issue of those within 120 seconds whose earthquake had begun. A tie goes to the lower number.
 9. Delivery is never blamed alone when even instant delivery would have been too late.
 10. `report` and `explain` agree on a city's outcome and on its doubts.
+11. Supplying shaking for a city that had none, or a strong station's missing onset, never overturns a `met` or a `failed`, and never widens the range from lowest to highest.
+12. `verdict`'s totals are the sums of the report's, and every late or missed city is under exactly one cause.
+13. In `verdict`, the real threshold's row repeats the network's recorded shares and verdict.
 
 ## Other rules
 - A warning is adequate if its forecast for the city reaches the alert threshold, and understates strong shaking by no more than the criteria allow.
@@ -35,6 +38,11 @@ None.
 - Under a lower threshold, a warning that was never sent takes the city's usual delivery delay. That is the median of its recorded ones, including those of unmatched revisions, or the slower of the middle two.
 - Under another threshold, a lost warning stays lost. If a city was due a warning for an earthquake and nothing reached it, no delivery is assumed.
 - `what-if` marks an outcome as estimated if it would differ had the unsent warnings arrived sooner, later or never, and then lists it even if it's unchanged. The row of unmatched alerts is marked if it counts an assumed delivery.
+- In `verdict`, a city is warned if any forecast at or above the threshold reached it. So one that's missed for an inadequate warning is still warned, and one that shook strongly with no onset has shaking data.
+- A share out of nobody satisfies its target, so in a range it stands for 100% in time, or for no false alarms.
+- Under another threshold, a city that would be timely is left out of the lowest share in time if a strong station has no onset, even if the report has no "Check" for it.
+- `verdict` marks every threshold below the real one as estimated, even if no delivery was assumed. A threshold that's given twice gets two rows.
+- A target that's `null` is missing, as `max_underestimate` is. If both are missing, `verdict` names both.
 - Several rows of shaking for a city give their highest intensity, and the earliest onset of those that shook strongly. A weaker row's onset is ignored. Several deliveries of a revision give the earliest. Any other repeated row is refused.
 - A row of shaking with an empty intensity is no data.
 - A row with an empty intensity or delivery time still needs its city, and its earthquake or revision, to be listed.

@@ -42,7 +42,7 @@ None.
 - A share out of nobody satisfies its target, so in a range it stands for 100% in time, or for no false alarms.
 - Under another threshold, a city that would be timely is left out of the lowest share in time if a strong station has no onset, even if the report has no "Check" for it.
 - `verdict` marks every threshold below the real one as estimated, even if no delivery was assumed. A threshold that's given twice gets two rows.
-- A target that's `null` is missing, as `max_underestimate` is. If both are missing, `verdict` names both.
+- A target is read as `max_underestimate` is, so it may be in quotes or end in zeros, and `null` is missing. If both are missing, `verdict` names both.
 - Several rows of shaking for a city give their highest intensity, and the earliest onset of those that shook strongly. A weaker row's onset is ignored. Several deliveries of a revision give the earliest. Any other repeated row is refused.
 - A row of shaking with an empty intensity is no data.
 - A row with an empty intensity or delivery time still needs its city, and its earthquake or revision, to be listed.

@@ -38,3 +38,30 @@ test "any other criterion can be 0, but not negative" {
   expect read_with(name, "0") succeeds
   expect read_with(name, "-1") fails _
 }
+
+test "a target is from 0 to 100, with at most one decimal place" {
+  name = each("min_timely_percent", "max_false_alarm_percent")
+  for value in ["0", "0.1", "99.9", "100", "100.0", `"90"`] {
+    expect read_with(name, value) succeeds
+  }
+
+  for value in ["-0.1", "100.1", "0.05", "99.99", "1e-2", "true", `"high"`, `"101"`, `"9.05"`] {
+    expect read_with(name, value) fails _
+  }
+}
+
+test "the targets that are missing are named" {
+  neither = read_with(each("min_timely_percent", "max_false_alarm_percent"), "null")
+  expect neither.targets() fails MissingTargets {
+    names: ["min_timely_percent", "max_false_alarm_percent"],
+  }
+
+  expect read_with("max_false_alarm_percent", "9.1").targets() fails MissingTargets {
+    names: ["min_timely_percent"],
+  }
+
+  timely_only = read_with("min_timely_percent", "90")
+  expect timely_only.targets() fails MissingTargets { names: ["max_false_alarm_percent"] }
+  expect Criteria { ..timely_only, max_false_alarm_percent: 9.1 }.targets()
+    == Targets { min_timely: 90, max_false_alarms: 9.1 }
+}

@@ -68,7 +68,7 @@ test "a misspelled criterion is refused, and not ignored" with scenarios {
     criteria = read_file("example/criteria.json") else panic("the example has criteria")
     write_file("example/criteria.json", criteria.replace("}", `, "max_underestimat": 1}`))
     expect run_command("report example") == refused(
-      "criteria.json: line 8: max_underestimat isn't allowed here. Did you mean max_underestimate?"
+      "criteria.json: line 10: max_underestimat isn't allowed here. Did you mean max_underestimate?"
     )
   })
 }

@@ -100,6 +100,12 @@ pub fn Earthquake.shaking(self, city: CityKey, criteria: Criteria) -> Shaking? {
   grading.combine(try @stations.get(city), criteria)
 }
 
+// Returns whether one of the city's stations shook strongly, and has no onset.
+pub fn Earthquake.lacks_onset(self, city: CityKey, criteria: Criteria) -> Bool {
+  stations = @stations.get(city) else return false
+  stations.any(station => station.is_strong(criteria) and station.onset is none)
+}
+
 pub fn Records.new() -> Records { Records {} }
 
 pub fn Records.add_city(edit self, name: Str, population: u32) {

@@ -157,9 +157,7 @@ pub fn Event.is_doubtful_city(self, city: CityKey, criteria: Criteria) -> Bool {
         station.peak >= criteria.strong_shaking and station.onset is none
       })
 
-  stations = @earthquake.stations.get(city) else return false
-  stations.any(station => station.is_strong(criteria) and station.onset is none)
-    and @evidence(city, criteria).outcome(criteria) is :timely
+  @earthquake.lacks_onset(city, criteria) and @evidence(city, criteria).outcome(criteria) is :timely
 }
 
 // Returns those cities, in the order that they're listed.

@@ -107,22 +107,33 @@ fn starting_totals(review: Review, threshold: Intensity) -> Totals {
   claim result.all_people() == 0
   claim every outcome: Outcome { result.people(outcome) == 0 }
 
-  var unmatched = Tally {}, is_unmatched_estimate = false
-  for _, entries in review.unmatched.group_by(entry => entry.id.alert) {
-    for key, city in review.cities {
-      notices = entries.filter_map(entry => entry.revision.notices.get(key))
-      if what_if.would_warn(notices, review.criteria, threshold) {
-        unmatched.add(city)
-        if not what_if.has_warned(notices, threshold) { is_unmatched_estimate = true }
-      }
-    }
-  }
+  warnings = unmatched_warnings(review, threshold)
+  var unmatched = Tally {}
+  for warning in warnings { unmatched.add(review.cities[warning.city]) }
 
   Totals {
     by_outcome: Map.of(Outcome.all, outcome => (outcome, Tally {})),
     unmatched,
-    is_unmatched_estimate,
+    is_unmatched_estimate: warnings.any(warning => warning.is_estimate),
   }
+}
+
+pub data UnmatchedWarning { city: CityKey, is_estimate: Bool }
+
+// Returns one for each city that each alert would have warned of no known earthquake.
+pub fn unmatched_warnings(review: Review, threshold: Intensity) -> List<UnmatchedWarning> {
+  var warnings = List<UnmatchedWarning>()
+  for _, entries in review.unmatched.group_by(entry => entry.id.alert) {
+    for city, _ in review.cities {
+      notices = entries.filter_map(entry => entry.revision.notices.get(city))
+      if what_if.would_warn(notices, review.criteria, threshold) {
+        is_estimate = not what_if.has_warned(notices, threshold)
+        warnings.push(UnmatchedWarning { city, is_estimate })
+      }
+    }
+  }
+
+  warnings
 }
 
 // Returns the median delivery delay of each city that has any, or the slower of the middle two.

@@ -1,0 +1,42 @@
+// The shares of people that the network is judged by, and how far missing data could move them.
+import ./criteria { Percent, Tenths }
+import ./findings { Finding }
+
+pub data Share { part: Int, whole: Int } where 0 <= part <= whole
+
+// With all of the missing data, the share would be from `lowest` to `highest`.
+pub data Shares { recorded: Share, lowest: Share, highest: Share }
+
+fn people(findings: [Finding], is_counted: fn(Finding) -> Bool) -> Int {
+  findings.sum(one => if is_counted(one) { Int(one.people) } else { 0 })
+}
+
+pub fn in_time(findings: [Finding]) -> Shares {
+  sure = people(findings, one => one.outcome is :timely and not one.lacks_onset)
+  timely = sure + people(findings, one => one.outcome is :timely and one.lacks_onset)
+  verified = timely + people(findings, one => one.outcome is :late | :missed)
+  warned = people(findings, one => one.outcome is :unverified and one.is_warned)
+  unwarned = people(findings, one => one.outcome is :unverified and not one.is_warned)
+  Shares {
+    recorded: Share { part: timely, whole: verified },
+    lowest: Share { part: sure, whole: verified + warned + unwarned },
+    highest: Share { part: timely + warned, whole: verified + warned },
+  }
+}
+
+pub fn false_alarms(findings: [Finding]) -> Shares {
+  unnecessary = people(findings, one => one.outcome is :unnecessary)
+  with_data = people(findings, one => one.is_warned and one.has_shaking)
+  without_data = people(findings, one => one.is_warned and not one.has_shaking)
+  Shares {
+    recorded: Share { part: unnecessary, whole: with_data },
+    lowest: Share { part: unnecessary, whole: with_data + without_data },
+    highest: Share { part: unnecessary + without_data, whole: with_data + without_data },
+  }
+}
+
+// Returns none for a share out of nobody.
+pub fn Share.percent(self, rounding: Round) -> Percent? {
+  if @whole == 0 { return none }
+  Tenths(100).mul_div(@part, @whole, rounding) else panic("a share is at most 100%")
+}

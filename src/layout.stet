@@ -1,11 +1,16 @@
 // How values and tables look in the reports.
 import time
 import unicode
-import ./criteria { Level }
+import ./criteria { Level, Percent }
 
 pub fn level(value: Level?) -> Text {
   known = value else return "-"
   known.text().without_trailing_zeros()
+}
+
+pub fn percent(share: Percent?) -> Text {
+  known = share else return "-"
+  "{known.text()}%"
 }
 
 // This doesn't round, since a lead that was just too short mustn't look long enough.

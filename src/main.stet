@@ -3,6 +3,7 @@ import cli
 import io
 import json
 import system
+import ./assessment { Assessment }
 import ./criteria { Criteria, Intensity }
 import ./records { Records, city_key }
 import ./reports
@@ -14,6 +15,7 @@ type Command =
   | report(folder: cli.File)  // grade every city for every earthquake
   | explain(folder: cli.File, city: Text)  // compare each revision with one city's shaking
   | what_if(folder: cli.File, thresholds: Thresholds)  // try other alert thresholds
+  | verdict(folder: cli.File)  // judge the network against its targets
 
 type Thresholds = List<Intensity> where it.size > 0
 
@@ -54,6 +56,14 @@ fn run(command: Command) -> Text {
     :what_if(folder, thresholds) => {
       review = load(folder.path())
       thresholds.map(threshold => reports.what_if(review, threshold)).join("\n")
+    }
+    :verdict(folder) => {
+      review = load(folder.path())
+      targets = review.criteria.targets() catch e {
+        fail BadInput { message: "criteria.json: verdict needs {e.names.join(" and ")}" }
+      }
+
+      reports.verdict(Assessment(review, targets))
     }
   }
 }

@@ -5,6 +5,7 @@ const example = embed "../example/"
 const expected_report: Str = embed "../test/expected/report.txt"
 const expected_explain: Str = embed "../test/expected/explain.txt"
 const expected_what_if: Str = embed "../test/expected/what-if.txt"
+const expected_verdict: Str = embed "../test/expected/verdict.txt"
 
 fn with_example(scene: fn()) {
   scenarios.run(main, autostart: false, () => {
@@ -18,6 +19,14 @@ fn replace_rows(sheet: Sheet, rows: Str) {
   path = "example/{sheet.name}.csv"
   text = read_file(path) else panic("the example has every sheet")
   write_file(path, "{text.lines()[0]}\n{rows}")
+}
+
+// Gives the example other optional criteria, in place of its targets.
+fn replace_targets(members: Str) {
+  text = read_file("example/criteria.json") else panic("the example has criteria")
+  (required, _) = text.cut_text(",\n  \"min_timely_percent")
+  comma = if members.is_empty() { "" } else { "," }
+  write_file("example/criteria.json", "{required}{comma}{members}}")
 }
 
 fn printed(lines: Str) -> CommandResult { CommandResult { stdout: "{lines}\n" } }
@@ -46,6 +55,39 @@ test "what-if" with scenarios {
     expect run_command("what-if example 4 5") == CommandResult { stdout: expected_what_if }
     expect run_command("what-if example 4.5").stdout.contains("No outcome changes.")
     expect run_command("what-if example {each("", "-1", "high")}").exit_code == 2
+  })
+}
+
+test "verdict" with scenarios {
+  with_example(() => {
+    expect run_command("verdict example") == CommandResult { stdout: expected_verdict }
+  })
+}
+
+test "only verdict needs the targets, and it names what's missing" with scenarios {
+  (given, missing) = each(
+    (`"min_timely_percent": 90`, "max_false_alarm_percent"),
+    (`"max_false_alarm_percent": 20`, "min_timely_percent"),
+    ("", "min_timely_percent and max_false_alarm_percent"),
+  )
+  with_example(() => {
+    replace_targets(given)
+    expect run_command("verdict example") == refused("criteria.json: verdict needs {missing}")
+    expect run_command("report example") == CommandResult { stdout: expected_report }
+    expect run_command("explain example Chilpancingo") == CommandResult { stdout: expected_explain }
+    expect run_command("what-if example 4 5") == CommandResult { stdout: expected_what_if }
+  })
+}
+
+test "every command refuses a bad target" with scenarios {
+  command = each("report example", "explain example Puebla", "what-if example 4", "verdict example")
+  (name, value, reason) = each(
+    ("min_timely_percent", "100.1", "must be 0 to 100"),
+    ("max_false_alarm_percent", "9.05", "must have at most 1 digits after the point"),
+  )
+  with_example(() => {
+    replace_targets("\"{name}\": {value}")
+    expect run_command(command) == refused("criteria.json: \"{name}\": {reason}")
   })
 }
 

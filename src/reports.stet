@@ -1,10 +1,12 @@
 // Writes the library's results as text for people.
+import ./assessment { Assessment, Counts }
 import ./card { Card, Grade, Tally }
 import ./comparison { Comparison }
 import ./criteria { Intensity }
 import ./delays { Cause }
 import ./grading { Evidence, Notice, Outcome }
-import ./layout { columns, level, line, seconds, utc }
+import ./judgment { Judgment, Score }
+import ./layout { columns, level, line, percent, seconds, utc }
 import ./records { City, CityKey }
 import ./review { Entry, Event, Review }
 import ./trial { Change, Trial }
@@ -78,13 +80,15 @@ fn grade_row(grade: Grade) -> List<Text> {
 }
 
 fn tally_table(card: Card) -> Text {
-  var rows = List<List<Text>>()
-  for outcome in Outcome.all {
-    tally = card.tally(outcome)
-    rows.push([outcome.name, tally.cities.with_commas(), tally.people.with_commas()])
-  }
+  tallies("Outcome", Outcome.all.map(outcome => tally_row(outcome.name, card.tally(outcome))))
+}
 
-  columns([("Outcome", :left), ("Cities", :right), ("People", :right)], rows)
+fn tallies(title: Str, take rows: List<List<Text>>) -> Text {
+  columns([(title, :left), ("Cities", :right), ("People", :right)], rows)
+}
+
+fn tally_row(title: Str, tally: Tally) -> List<Text> {
+  [title, tally.cities.with_commas(), tally.people.with_commas()]
 }
 
 fn revision_doubt(entry: Entry) -> Text {
@@ -259,4 +263,52 @@ fn totals_row(title: Str, actual: Tally, tried: Tally) -> List<Text> {
     actual.people.with_commas(),
     tried.people.with_commas(),
   ]
+}
+
+// Returns the network's verdict, and then the counts behind it.
+pub fn verdict(assessment: Assessment) -> Text {
+  [
+    line("Verdict: {assessment.network.verdict.name}"),
+    score_table(assessment.network),
+    outcome_table(assessment.totals),
+    cause_table(assessment.totals),
+  ].join("\n")
+}
+
+fn score_table(judgment: Judgment) -> Text {
+  columns(
+    [
+      ("Measure", :left),
+      ("Target", :right),
+      ("Recorded", :right),
+      ("Lowest", :right),
+      ("Highest", :right),
+      ("Verdict", :left),
+    ],
+    [
+      score_row("in time", "at least", judgment.in_time),
+      score_row("false alarms", "at most", judgment.false_alarms),
+    ],
+  )
+}
+
+fn score_row(measure: Str, limit: Str, score: Score) -> List<Text> {
+  [
+    measure,
+    "{limit} {percent(score.target)}",
+    percent(score.recorded),
+    percent(score.lowest),
+    percent(score.highest),
+    score.verdict.name,
+  ]
+}
+
+fn outcome_table(totals: Counts) -> Text {
+  var rows = totals.by_outcome.map((outcome, tally) => tally_row(outcome.name, tally))
+  rows.push(tally_row("unmatched alerts", totals.unmatched))
+  tallies("All earthquakes", rows)
+}
+
+fn cause_table(totals: Counts) -> Text {
+  tallies("Cause", totals.by_cause.map((cause, tally) => tally_row(describe(cause), tally)))
 }

@@ -1,0 +1,22 @@
+Verdict: failed
+
+Measure               Target  Recorded  Lowest  Highest  Verdict
+in time       at least 80.0%     85.7%   68.0%    87.6%  undecided
+false alarms   at most 10.0%     13.0%   11.4%    23.7%  failed
+
+All earthquakes   Cities      People
+timely                 3  10,273,000
+late                   2   1,063,000
+missed                 2     649,000
+unnecessary            1   1,692,000
+quiet                  3  11,173,000
+unverified             3   2,200,000
+unmatched alerts       1     911,000
+
+Cause                             Cities   People
+no forecast                            0        0
+underestimated                         1  271,000
+slow detection                         1  780,000
+slow delivery                          1  283,000
+not delivered                          1  378,000
+slow detection and not delivered       0        0

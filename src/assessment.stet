@@ -5,15 +5,35 @@ import ./delays { Cause }
 import ./findings { Finding }
 import ./grading { Outcome }
 import ./judgment { Judgment }
+import ./records { City }
 import ./review { Review }
 import ./shares
 
 pub data Counts { by_outcome: Map<Outcome, Tally>, unmatched: Tally, by_cause: Map<Cause, Tally> }
-pub data Assessment { network: Judgment, totals: Counts }
+
+// This counts earthquakes and unmatched alerts, and not people.
+pub data CityRow { city: City, by_outcome: Map<Outcome, Int>, unmatched: Int, judgment: Judgment }
+
+pub data Assessment { network: Judgment, totals: Counts, cities: List<CityRow> }
 
 pub fn Assessment.new(review: Review, targets: Targets) -> Assessment {
   found = findings.recorded(review)
-  Assessment { network: Judgment(found, targets), totals: Counts(found) }
+  by_city = found.group_by(one => one.city)
+  Assessment {
+    network: Judgment(found, targets),
+    totals: Counts(found),
+    cities: review.cities.map((key, city) => CityRow(city, by_city.get(key) else [], targets)),
+  }
+}
+
+fn CityRow.new(city: City, found: [Finding], targets: Targets) -> CityRow {
+  counts = Counts(found)
+  CityRow {
+    city,
+    by_outcome: Map.of(Outcome.all, outcome => (outcome, counts.by_outcome[outcome].cities)),
+    unmatched: counts.unmatched.cities,
+    judgment: Judgment(found.map(one => Finding { ..one, people: 1 }), targets),
+  }
 }
 
 fn Counts.new(found: [Finding]) -> Counts {

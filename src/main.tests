@@ -505,3 +505,118 @@ test "a full delivery log is accepted, and only its times need a forecast" with 
       == refused("deliveries.csv: this revision has no forecast for this city, on line 3")
   })
 }
+
+test "a network can meet its targets while a city fails them" with scenarios {
+  with_example(() => {
+    replace_targets(`"min_timely_percent": 90, "max_false_alarm_percent": 9.1`)
+    replace_rows(:cities, """
+      Acapulco,200000
+      Puebla,900000
+      Oaxaca,200000
+      """)
+    replace_rows(:earthquakes, """
+      san-marcos,2026-03-01T12:00:00Z,16.5,-99.5
+      pinotepa,2026-03-02T12:00:00Z,16.3,-98.1
+      """)
+    replace_rows(:revisions, """
+      A,1,2026-03-01T12:00:06Z,2026-03-01T12:00:00Z,16.5,-99.5
+      B,1,2026-03-02T12:00:07Z,2026-03-02T12:00:00Z,16.3,-98.1
+      """)
+    replace_rows(:forecasts, """
+      A,1,Acapulco,7
+      A,1,Puebla,5
+      A,1,Oaxaca,3
+      B,1,Acapulco,4
+      B,1,Puebla,5.5
+      B,1,Oaxaca,5
+      """)
+    replace_rows(:deliveries, """
+      A,1,Acapulco,2026-03-01T12:00:08Z
+      A,1,Puebla,2026-03-01T12:00:09Z
+      B,1,Puebla,2026-03-02T12:00:09Z
+      B,1,Oaxaca,2026-03-02T12:00:09Z
+      """)
+    replace_rows(:shaking, """
+      san-marcos,Acapulco,7.4,2026-03-01T12:00:10Z
+      san-marcos,Puebla,5.2,2026-03-01T12:01:10Z
+      san-marcos,Oaxaca,3,
+      pinotepa,Acapulco,3.5,
+      pinotepa,Puebla,5.6,2026-03-02T12:01:15Z
+      pinotepa,Oaxaca,4.4,
+      """)
+
+    expect run_command("verdict example") == printed("""
+      Verdict: met
+
+      Measure               Target  Recorded  Lowest  Highest  Verdict
+      in time       at least 90.0%     90.0%   90.0%    90.0%  met
+      false alarms    at most 9.1%      9.1%    9.1%     9.1%  met
+
+      All earthquakes   Cities     People
+      timely                 2  1,800,000
+      late                   1    200,000
+      missed                 0          0
+      unnecessary            1    200,000
+      quiet                  2    400,000
+      unverified             0          0
+      unmatched alerts       0          0
+
+      Cause                             Cities   People
+      no forecast                            0        0
+      underestimated                         0        0
+      slow detection                         1  200,000
+      slow delivery                          0        0
+      not delivered                          0        0
+      slow detection and not delivered       0        0
+
+      City      Timely  Late  Missed  Unnecessary  Quiet  Unverified  Unmatched  In time  False alarms  Verdict
+      Acapulco       0     1       0            0      1           0          0     0.0%          0.0%  failed
+      Puebla         2     0       0            0      0           0          0   100.0%          0.0%  met
+      Oaxaca         0     0       0            1      1           0          0        -        100.0%  failed
+      """)
+  })
+}
+
+test "a city with no shaking data can't be judged, though nothing was sent" with scenarios {
+  with_example(() => {
+    replace_targets(`"min_timely_percent": 100, "max_false_alarm_percent": 0`)
+    replace_rows(:cities, """
+      Oaxaca,271000
+      Toluca,911000
+      """)
+    replace_rows(:earthquakes, "san-marcos,2026-03-01T12:00:00Z,16.5,-99.5")
+    replace_rows(:revisions, "")
+    replace_rows(:forecasts, "")
+    replace_rows(:deliveries, "")
+    replace_rows(:shaking, "san-marcos,Oaxaca,3,")
+
+    expect run_command("verdict example") == printed("""
+      Verdict: undecided
+
+      Measure                Target  Recorded  Lowest  Highest  Verdict
+      in time       at least 100.0%         -    0.0%        -  undecided
+      false alarms     at most 0.0%         -       -        -  met
+
+      All earthquakes   Cities   People
+      timely                 0        0
+      late                   0        0
+      missed                 0        0
+      unnecessary            0        0
+      quiet                  1  271,000
+      unverified             1  911,000
+      unmatched alerts       0        0
+
+      Cause                             Cities  People
+      no forecast                            0       0
+      underestimated                         0       0
+      slow detection                         0       0
+      slow delivery                          0       0
+      not delivered                          0       0
+      slow detection and not delivered       0       0
+
+      City    Timely  Late  Missed  Unnecessary  Quiet  Unverified  Unmatched  In time  False alarms  Verdict
+      Oaxaca       0     0       0            0      1           0          0        -             -  met
+      Toluca       0     0       0            0      0           1          0        -             -  undecided
+      """)
+  })
+}

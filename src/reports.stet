@@ -1,5 +1,5 @@
 // Writes the library's results as text for people.
-import ./assessment { Assessment, Counts }
+import ./assessment { Assessment, CityRow, Counts }
 import ./card { Card, Grade, Tally }
 import ./comparison { Comparison }
 import ./criteria { Intensity }
@@ -272,6 +272,7 @@ pub fn verdict(assessment: Assessment) -> Text {
     score_table(assessment.network),
     outcome_table(assessment.totals),
     cause_table(assessment.totals),
+    city_table(assessment.cities),
   ].join("\n")
 }
 
@@ -311,4 +312,34 @@ fn outcome_table(totals: Counts) -> Text {
 
 fn cause_table(totals: Counts) -> Text {
   tallies("Cause", totals.by_cause.map((cause, tally) => tally_row(describe(cause), tally)))
+}
+
+fn city_table(rows: [CityRow]) -> Text {
+  columns(
+    [
+      ("City", :left),
+      ("Timely", :right),
+      ("Late", :right),
+      ("Missed", :right),
+      ("Unnecessary", :right),
+      ("Quiet", :right),
+      ("Unverified", :right),
+      ("Unmatched", :right),
+      ("In time", :right),
+      ("False alarms", :right),
+      ("Verdict", :left),
+    ],
+    rows.map(row => city_row(row)),
+  )
+}
+
+fn city_row(row: CityRow) -> List<Text> {
+  var cells: List<Text> = [row.city.name]
+  for _, count in row.by_outcome { cells.push(count.with_commas()) }
+  cells + [
+    row.unmatched.with_commas(),
+    percent(row.judgment.in_time.recorded),
+    percent(row.judgment.false_alarms.recorded),
+    row.judgment.verdict.name,
+  ]
 }

@@ -20,3 +20,12 @@ slow detection                         1  780,000
 slow delivery                          1  283,000
 not delivered                          1  378,000
 slow detection and not delivered       0        0
+
+City              Timely  Late  Missed  Unnecessary  Quiet  Unverified  Unmatched  In time  False alarms  Verdict
+Acapulco               1     1       0            0      0           0          0    50.0%          0.0%  failed
+Chilpancingo           1     1       0            0      0           0          0    50.0%          0.0%  failed
+Ciudad de México       1     0       0            0      1           0          0   100.0%          0.0%  met
+Cuernavaca             0     0       1            0      0           1          0     0.0%             -  failed
+Oaxaca                 0     0       1            0      1           0          0     0.0%             -  failed
+Puebla                 0     0       0            1      1           0          0        -        100.0%  failed
+Toluca                 0     0       0            0      0           2          1        -             -  undecided

@@ -1,6 +1,6 @@
 // The verdict on the network over all of its earthquakes, and the counts behind it.
 import ./card { Tally }
-import ./criteria { Targets }
+import ./criteria { Intensity, Targets }
 import ./delays { Cause }
 import ./findings { Finding }
 import ./grading { Outcome }
@@ -14,15 +14,27 @@ pub data Counts { by_outcome: Map<Outcome, Tally>, unmatched: Tally, by_cause: M
 // This counts earthquakes and unmatched alerts, and not people.
 pub data CityRow { city: City, by_outcome: Map<Outcome, Int>, unmatched: Int, judgment: Judgment }
 
-pub data Assessment { network: Judgment, totals: Counts, cities: List<CityRow> }
+pub data ThresholdRow { threshold: Intensity, judgment: Judgment, is_estimate: Bool }
 
-pub fn Assessment.new(review: Review, targets: Targets) -> Assessment {
+pub data Assessment {
+  network: Judgment,
+  totals: Counts,
+  cities: List<CityRow>,
+  thresholds: List<ThresholdRow>,
+}
+
+pub fn Assessment.new(
+  review: Review,
+  targets: Targets,
+  thresholds: [Intensity] = [],
+) -> Assessment {
   found = findings.recorded(review)
   by_city = found.group_by(one => one.city)
   Assessment {
     network: Judgment(found, targets),
     totals: Counts(found),
     cities: review.cities.map((key, city) => CityRow(city, by_city.get(key) else [], targets)),
+    thresholds: thresholds.map(threshold => ThresholdRow(review, threshold, targets)),
   }
 }
 
@@ -33,6 +45,14 @@ fn CityRow.new(city: City, found: [Finding], targets: Targets) -> CityRow {
     by_outcome: Map.of(Outcome.all, outcome => (outcome, counts.by_outcome[outcome].cities)),
     unmatched: counts.unmatched.cities,
     judgment: Judgment(found.map(one => Finding { ..one, people: 1 }), targets),
+  }
+}
+
+fn ThresholdRow.new(review: Review, threshold: Intensity, targets: Targets) -> ThresholdRow {
+  ThresholdRow {
+    threshold,
+    judgment: Judgment(findings.tried(review, threshold), targets),
+    is_estimate: threshold < review.criteria.alert_threshold,
   }
 }
 

@@ -28,6 +28,19 @@ pub fn recorded(review: Review) -> List<Finding> {
   graded + in_unmatched_alerts(review, review.criteria.alert_threshold)
 }
 
+// Returns the findings as if the network had used `threshold`, with a what-if's assumed deliveries.
+pub fn tried(review: Review, threshold: Intensity) -> List<Finding> {
+  usual = trial.usual_delays(review)
+  other = Criteria { ..review.criteria, alert_threshold: threshold }
+  graded = review.events.flat_map(event => review.cities.map((key, city) => {
+    delay = usual.get(key) else review.criteria.default_delivery
+    evidence = what_if.with_delay(event.evidence(key, review.criteria), review.criteria, delay)
+    in_earthquake(event.earthquake, key, city, evidence, other)
+  }))
+
+  graded + in_unmatched_alerts(review, threshold)
+}
+
 fn in_earthquake(
   earthquake: Earthquake,
   key: CityKey,

@@ -15,7 +15,7 @@ type Command =
   | report(folder: cli.File)  // grade every city for every earthquake
   | explain(folder: cli.File, city: Text)  // compare each revision with one city's shaking
   | what_if(folder: cli.File, thresholds: Thresholds)  // try other alert thresholds
-  | verdict(folder: cli.File)  // judge the network against its targets
+  | verdict(folder: cli.File, thresholds: List<Intensity>)  // judge the network against its targets
 
 type Thresholds = List<Intensity> where it.size > 0
 
@@ -57,13 +57,13 @@ fn run(command: Command) -> Text {
       review = load(folder.path())
       thresholds.map(threshold => reports.what_if(review, threshold)).join("\n")
     }
-    :verdict(folder) => {
+    :verdict(folder, thresholds) => {
       review = load(folder.path())
       targets = review.criteria.targets() catch e {
         fail BadInput { message: "criteria.json: verdict needs {e.names.join(" and ")}" }
       }
 
-      reports.verdict(Assessment(review, targets))
+      reports.verdict(Assessment(review, targets, thresholds))
     }
   }
 }

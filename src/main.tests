@@ -60,7 +60,15 @@ test "what-if" with scenarios {
 
 test "verdict" with scenarios {
   with_example(() => {
-    expect run_command("verdict example") == CommandResult { stdout: expected_verdict }
+    expect run_command("verdict example 4 4.5 5") == CommandResult { stdout: expected_verdict }
+  })
+}
+
+test "verdict refuses a bad threshold as what-if does" with scenarios {
+  thresholds = each("-1", "high", "4 0.0000000001")
+  with_example(() => {
+    refusal = run_command("verdict example {thresholds}")
+    expect refusal.exit_code == 2 and refusal == run_command("what-if example {thresholds}")
   })
 }
 
@@ -851,5 +859,72 @@ test "a report is the same with both targets, and a verdict needs them" with sce
     )
     expect run_command("verdict example")
       == refused("criteria.json: verdict needs max_false_alarm_percent")
+  })
+}
+
+test "a verdict ends with a row for each threshold, in the order given" with scenarios {
+  with_example(() => {
+    replace_targets(`"min_timely_percent": 90, "max_false_alarm_percent": 20`)
+    replace_rows(:cities, """
+      Puebla,600000
+      Acapulco,200000
+      Toluca,100000
+      Oaxaca,400000
+      """)
+    replace_rows(:earthquakes, "san-marcos,2026-03-01T12:00:00Z,16.5,-99.5")
+    replace_rows(:revisions, "A,1,2026-03-01T12:00:06Z,2026-03-01T12:00:00Z,16.5,-99.5")
+    replace_rows(:forecasts, """
+      A,1,Puebla,5
+      A,1,Acapulco,7
+      A,1,Toluca,4
+      A,1,Oaxaca,3.5
+      """)
+    replace_rows(:deliveries, """
+      A,1,Puebla,2026-03-01T12:00:08Z
+      A,1,Acapulco,2026-03-01T12:00:08Z
+      """)
+    replace_rows(:shaking, """
+      san-marcos,Puebla,5.5,2026-03-01T12:01:10Z
+      san-marcos,Acapulco,7,2026-03-01T12:00:20Z
+      san-marcos,Toluca,5.2,2026-03-01T12:01:15Z
+      san-marcos,Oaxaca,3,
+      """)
+
+    expect run_command("verdict example 4 3.5 4.5 6") == printed("""
+      Verdict: failed
+
+      Measure               Target  Recorded  Lowest  Highest  Verdict
+      in time       at least 90.0%     88.8%   88.8%    88.8%  failed
+      false alarms   at most 20.0%      0.0%    0.0%     0.0%  met
+
+      All earthquakes   Cities   People
+      timely                 2  800,000
+      late                   0        0
+      missed                 1  100,000
+      unnecessary            0        0
+      quiet                  1  400,000
+      unverified             0        0
+      unmatched alerts       0        0
+
+      Cause                             Cities   People
+      no forecast                            0        0
+      underestimated                         1  100,000
+      slow detection                         0        0
+      slow delivery                          0        0
+      not delivered                          0        0
+      slow detection and not delivered       0        0
+
+      City      Timely  Late  Missed  Unnecessary  Quiet  Unverified  Unmatched  In time  False alarms  Verdict
+      Puebla         1     0       0            0      0           0          0   100.0%          0.0%  met
+      Acapulco       1     0       0            0      0           0          0   100.0%          0.0%  met
+      Toluca         0     0       1            0      0           0          0     0.0%             -  failed
+      Oaxaca         0     0       0            0      1           0          0        -             -  met
+
+      Threshold  In time  False alarms  Verdict
+              4   100.0%          0.0%  met (estimated)
+            3.5   100.0%         30.8%  failed (estimated)
+            4.5    88.8%          0.0%  failed
+              6    22.2%          0.0%  failed
+      """)
   })
 }

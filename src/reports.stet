@@ -1,5 +1,5 @@
 // Writes the library's results as text for people.
-import ./assessment { Assessment, CityRow, Counts }
+import ./assessment { Assessment, CityRow, Counts, ThresholdRow }
 import ./card { Card, Grade, Tally }
 import ./comparison { Comparison }
 import ./criteria { Intensity }
@@ -267,13 +267,15 @@ fn totals_row(title: Str, actual: Tally, tried: Tally) -> List<Text> {
 
 // Returns the network's verdict, and then the counts behind it.
 pub fn verdict(assessment: Assessment) -> Text {
-  [
+  var sections: List<Text> = [
     line("Verdict: {assessment.network.verdict.name}"),
     score_table(assessment.network),
     outcome_table(assessment.totals),
     cause_table(assessment.totals),
     city_table(assessment.cities),
-  ].join("\n")
+  ]
+  if not assessment.thresholds.is_empty() { sections.push(threshold_table(assessment.thresholds)) }
+  sections.join("\n")
 }
 
 fn score_table(judgment: Judgment) -> Text {
@@ -341,5 +343,22 @@ fn city_row(row: CityRow) -> List<Text> {
     percent(row.judgment.in_time.recorded),
     percent(row.judgment.false_alarms.recorded),
     row.judgment.verdict.name,
+  ]
+}
+
+fn threshold_table(rows: [ThresholdRow]) -> Text {
+  columns(
+    [("Threshold", :right), ("In time", :right), ("False alarms", :right), ("Verdict", :left)],
+    rows.map(row => threshold_row(row)),
+  )
+}
+
+fn threshold_row(row: ThresholdRow) -> List<Text> {
+  caveat = if row.is_estimate { " (estimated)" } else { "" }
+  [
+    level(row.threshold),
+    percent(row.judgment.in_time.recorded),
+    percent(row.judgment.false_alarms.recorded),
+    "{row.judgment.verdict.name}{caveat}",
   ]
 }

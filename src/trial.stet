@@ -137,7 +137,7 @@ pub fn unmatched_warnings(review: Review, threshold: Intensity) -> List<Unmatche
 }
 
 // Returns the median delivery delay of each city that has any, or the slower of the middle two.
-fn usual_delays(review: Review) -> Map<CityKey, Span> {
+pub fn usual_delays(review: Review) -> Map<CityKey, Span> {
   var recorded = Map<CityKey, List<Span>>()
   for event in review.events { collect_delays(event.entries, edit recorded) }
   collect_delays(review.unmatched, edit recorded)

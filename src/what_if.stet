@@ -22,7 +22,7 @@ fn with_unsent_delivered(notices: [Notice], criteria: Criteria, delay: Span) -> 
   })
 }
 
-fn with_delay(evidence: Evidence, criteria: Criteria, delay: Span) -> Evidence {
+pub fn with_delay(evidence: Evidence, criteria: Criteria, delay: Span) -> Evidence {
   Evidence { ..evidence, notices: with_unsent_delivered(evidence.notices, criteria, delay) }
 }
 

@@ -29,3 +29,8 @@ Cuernavaca             0     0       1            0      0           1          
 Oaxaca                 0     0       1            0      1           0          0     0.0%             -  failed
 Puebla                 0     0       0            1      1           0          0        -        100.0%  failed
 Toluca                 0     0       0            0      0           2          1        -             -  undecided
+
+Threshold  In time  False alarms  Verdict
+        4    90.3%         14.5%  failed (estimated)
+      4.5    85.7%         13.0%  failed
+        5    83.3%          0.0%  undecided

@@ -1,10 +1,12 @@
 // Compares the library with a plain model of NOTES.md, on closely spaced earthquakes. Unlike the
 // one in model.tests, this model works out for itself which earthquake each revision was about.
+import ./assessment { Assessment }
 import ./card { Card, Tally }
-import ./criteria { Level }
+import ./criteria { Level, Percent, Targets, Tenths }
 import ./delays { Cause }
 import ./grading { Outcome }
 import ./helpers { at }
+import ./judgment { Judgment, Score, Verdict }
 import ./records { city_key }
 import ./reports
 import ./review { Entry }
@@ -287,7 +289,7 @@ fn World.all_sent(self, real: [Message], delay: Int) -> List<Message> {
   })
 }
 
-fn World.warned_of_nothing(self, threshold: Int) -> Tally {
+fn World.warned_of_nothing(self, threshold: Int) -> List<Town> {
   var towns = List<Town>()
   for alert in Alert.all {
     unmatched = @filed_under(none).filter(sent => sent.alert == alert)
@@ -297,7 +299,7 @@ fn World.warned_of_nothing(self, threshold: Int) -> Tally {
     })
   }
 
-  tally(towns)
+  towns
 }
 
 fn tally(towns: [Town]) -> Tally {
@@ -347,8 +349,8 @@ test "a lower, equal or higher threshold does what the model says" (seed: Int) {
           == tally(rows.filter(row => row.tried == outcome).map(row => row.town))
       }
 
-      expect trial.actual.unmatched == world.warned_of_nothing(world.rules.threshold)
-      expect trial.tried.unmatched == world.warned_of_nothing(threshold)
+      expect trial.actual.unmatched == tally(world.warned_of_nothing(world.rules.threshold))
+      expect trial.tried.unmatched == tally(world.warned_of_nothing(threshold))
     }
   }
 }
@@ -361,5 +363,118 @@ test "unmatched alerts are marked just when the recorded deliveries don't give t
     recorded = World { ..world, rules: Rules { ..world.rules, threshold: 3 } }.review()
     is_certain = Trial(review, 3).tried.unmatched == Trial(recorded, 3).actual.unmatched
     expect reports.what_if(review, 3).ends_with("(estimated)\n") == not is_certain
+  }
+}
+
+// One town in one earthquake, or in one unmatched alert.
+data Counted { town: Town, outcome: Outcome, is_warned: Bool, has_data: Bool, is_checked: Bool }
+
+fn World.counted(self, threshold: Int) -> List<Counted> {
+  graded = @retried(threshold).map(row => {
+    case = @case(row.quake, row.town)
+    its_stations = @stations.filter(one => one.quake == row.quake and one.town == row.town)
+    Counted {
+      town: row.town,
+      outcome: row.tried,
+      is_warned: @all_sent(case.messages, @usual_delay(row.town))
+        .any(message => message.strength >= threshold and message.arrived is not none),
+      has_data: not its_stations.is_empty(),
+      is_checked: row.tried is :timely
+        and its_stations.any(one => one.peak >= strong and one.onset is none),
+    }
+  })
+
+  graded + @warned_of_nothing(threshold).map(town => Counted {
+    town,
+    outcome: :unverified,
+    is_warned: true,
+    has_data: false,
+    is_checked: false,
+  })
+}
+
+// Each share is a part and a whole: the recorded one, the lowest and the highest.
+fn model_score(shares: [(Int, Int)], target: Percent, is_minimum: Bool) -> Score {
+  shown = shares.map(((part, whole)) => {
+    if whole == 0 { return none }
+    round_up = if is_minimum { 0 } else { whole - 1 }
+    Percent.of(Tenths.units((1000 * part + round_up) / whole))
+  })
+
+  satisfied = shares[1..].count(((part, whole)) => {
+    excess = 1000 * part - target.units * whole
+    if is_minimum { excess >= 0 } else { excess <= 0 }
+  })
+
+  verdict = [Verdict.failed, :undecided, :met][satisfied]
+  Score { target, recorded: shown[0], lowest: shown[1], highest: shown[2], verdict }
+}
+
+fn model_judgment(all: [Counted], targets: Targets, weight: fn(Town) -> Int) -> Judgment {
+  var timely = 0, unchecked = 0, late_or_missed = 0, unverified = 0, warned_unverified = 0
+  var unnecessary = 0, warned = 0, warned_without_data = 0
+  for one in all {
+    count = weight(one.town)
+    if one.outcome is :timely { timely += count }
+    if one.outcome is :timely and not one.is_checked { unchecked += count }
+    if one.outcome is :late | :missed { late_or_missed += count }
+    if one.outcome is :unverified { unverified += count }
+    if one.outcome is :unverified and one.is_warned { warned_unverified += count }
+    if one.outcome is :unnecessary { unnecessary += count }
+    if one.is_warned { warned += count }
+    if one.is_warned and not one.has_data { warned_without_data += count }
+  }
+
+  in_time_shares = [
+    (timely, timely + late_or_missed),
+    (unchecked, timely + late_or_missed + unverified),
+    (timely + warned_unverified, timely + warned_unverified + late_or_missed),
+  ]
+  false_alarm_shares = [
+    (unnecessary, warned - warned_without_data),
+    (unnecessary, warned),
+    (unnecessary + warned_without_data, warned),
+  ]
+  in_time = model_score(in_time_shares, targets.min_timely, is_minimum: true)
+  false_alarms = model_score(false_alarm_shares, targets.max_false_alarms, is_minimum: false)
+  both = [in_time.verdict, false_alarms.verdict]
+  verdict = [Verdict.failed, :undecided].first_where(worst => both.has(worst)) else :met
+  Judgment { in_time, false_alarms, verdict }
+}
+
+test "the network's verdict matches the model, under every threshold" (
+  seed: Int,
+  targets: Targets,
+) {
+  set_time_limit(120s)
+  for world in worlds(seed) {
+    assessment = Assessment(world.review(), targets, [3, 4, 5, 6, 7])
+    for threshold in 3..=7 {
+      row = assessment.thresholds[threshold - 3]
+      expected = model_judgment(world.counted(threshold), targets, town => town.population)
+      expect row.threshold == Level(threshold) and row.judgment == expected
+      expect row.is_estimate == (threshold < world.rules.threshold)
+      if threshold == world.rules.threshold { expect assessment.network == expected }
+    }
+  }
+}
+
+test "each city's row matches the model" (seed: Int, targets: Targets) {
+  set_time_limit(120s)
+  for world in worlds(seed) {
+    rows = Assessment(world.review(), targets).cities
+    expect rows.map(row => row.city.name) == ["big", "small"]
+    for town in Town.all {
+      row = rows[Int(town)]
+      counted = world.counted(world.rules.threshold).filter(one => one.town == town)
+      expect row.judgment == model_judgment(counted, targets, _ => 1)
+      expect row.unmatched
+        == world.warned_of_nothing(world.rules.threshold).count(one => one == town)
+
+      outcomes =
+        Quake.all.map(quake => world.outcome(world.case(quake, town), world.rules.threshold))
+      expect row.by_outcome.entry_list().map(entry => (entry.key, entry.value))
+        == Outcome.all.map(outcome => (outcome, outcomes.count(one => one == outcome)))
+    }
   }
 }

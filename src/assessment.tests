@@ -1,0 +1,102 @@
+import random
+import ./card { Card }
+import ./criteria { Percent }
+import ./helpers { doublet, usual }
+import ./judgment { Score, Verdict }
+import ./records { Records }
+import ./trial { Trial }
+import ./worlds { Quake, Station, Town, World, strong, worlds }
+
+const strictest = Targets { min_timely: 100, max_false_alarms: 0 }
+
+test "with no earthquakes, every listed city still has a row, and nothing has failed" {
+  var records = Records.new()
+  records.add_city("Puebla", 20)
+  assessment = Assessment(Review(records, usual), strictest)
+  expect assessment.network.verdict == :met
+  expect assessment.cities.map(row => row.judgment.verdict) == [Verdict.met]
+}
+
+test "a network with no data at all is neither passed nor failed" {
+  expect Assessment(Review(doublet(), usual), strictest).network.verdict == :undecided
+}
+
+test "the totals are the sums of the cards, and each late or missed city has one cause" (
+  seed: Int,
+) {
+  for world in worlds(seed) {
+    review = world.review()
+    totals = Assessment(review, strictest).totals
+    cards = review.events.map(event => Card(review, event))
+    for outcome in Outcome.all {
+      expect totals.by_outcome[outcome] == total(cards.map(card => card.tally(outcome)))
+    }
+
+    for cause in Cause.all {
+      var expected = Tally {}
+      for grade in cards.flat_map(card => card.grades) {
+        if grade.cause == cause { expected.add(grade.city) }
+      }
+
+      expect totals.by_cause[cause] == expected
+    }
+
+    expect total(totals.by_cause.values())
+      == total([totals.by_outcome[:late], totals.by_outcome[:missed]])
+    expect totals.unmatched == Trial(review, 4).actual.unmatched
+  }
+}
+
+fn total(tallies: [Tally]) -> Tally {
+  Tally { cities: tallies.sum(one => one.cities), people: tallies.sum(one => one.people) }
+}
+
+// Supplies about half of the missing onsets, and up to two stations for each town that has none.
+fn with_more_data(world: World, edit rng: random.Rng) -> World {
+  var stations = copy world.stations
+  for quake in Quake.all {
+    for town in Town.all {
+      if stations.any(one => one.quake == quake and one.town == town) { continue }
+      for _ in 0..rng.below(3) {
+        stations.push(Station { quake, town, peak: 3 + rng.below(4), onset: none })
+      }
+    }
+  }
+
+  for edit station in stations {
+    if station.peak >= strong and station.onset is none and rng.below(2) == 0 {
+      station.onset = world.starts[Int(station.quake)].origin + rng.below(24)
+    }
+  }
+
+  World { ..world, stations }
+}
+
+fn judgments(world: World, targets: Targets) -> List<Judgment> {
+  assessment = Assessment(world.review(), targets, [3, 6])
+  [assessment.network]
+    + assessment.cities.map(row => row.judgment)
+    + assessment.thresholds.map(row => row.judgment)
+}
+
+// `of_nobody` is what a share out of nobody stands for.
+fn expect_narrower(before: Score, after: Score, of_nobody: Percent) {
+  expect (before.lowest else of_nobody) <= (after.lowest else of_nobody)
+  expect (after.lowest else of_nobody) <= (after.highest else of_nobody)
+  expect (after.highest else of_nobody) <= (before.highest else of_nobody)
+  expect before.verdict is :undecided or after.verdict == before.verdict
+}
+
+test "more data never widens a range or overturns a verdict" (seed: Int, targets: Targets) {
+  set_time_limit(120s)
+  var rng = random.new(seed)
+  for world in worlds(seed) {
+    later = judgments(with_more_data(world, edit rng), targets)
+    for index, before in judgments(world, targets) {
+      after = later[index]
+      expect_narrower(before.in_time, after.in_time, of_nobody: 100)
+      expect_narrower(before.false_alarms, after.false_alarms, of_nobody: 0)
+      expect before.verdict is :undecided or after.verdict == before.verdict
+    }
+  }
+}

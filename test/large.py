@@ -44,6 +44,12 @@ assert report.count("late 1,250 1,250,000") == 100
 assert sum(line.startswith("Outcome: timely.") for line in run("explain", ".", "c1")) == 100
 assert "missed 0 250,000 0 250,000,000" in run("what-if", ".", "7")
 
+verdict = run("verdict", ".", "7")
+assert "in time at least 80.0% 50.0% 50.0% 50.0% failed" in verdict
+assert "slow detection 125,000 125,000,000" in verdict
+assert "c2499 100 0 0 0 0 0 0 100.0% 0.0% met" in verdict
+assert verdict[-1] == "7 0.0% - failed"
+
 # One alert has 200,000 revisions in 200 s, and every other one fits nothing and has to follow.
 write("revisions", "alert,revision,issued,origin,latitude,longitude",
       (f"a,{r},{at(0, r / 1000)},{at(0, 0)},{16 + r % 2 * 9},-99" for r in range(200_000)))

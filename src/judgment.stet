@@ -1,7 +1,7 @@
 // Judges the shares against their targets.
 import ./criteria { Percent, Targets }
 import ./findings { Finding }
-import ./shares { Shares }
+import ./shares { Share, Shares }
 
 pub type Verdict = met | undecided | failed
 
@@ -18,6 +18,28 @@ pub data Score {
 pub data Judgment { in_time: Score, false_alarms: Score, verdict: Verdict }
 
 pub fn Judgment.new(findings: [Finding], targets: Targets) -> Judgment {
+  spec timely = shares.in_time(findings)
+  spec unneeded = shares.false_alarms(findings)
+
+  claim result.in_time.target == targets.min_timely and result.in_time.shows(timely, :floor)
+  claim result.false_alarms.target == targets.max_false_alarms
+    and result.false_alarms.shows(unneeded, :ceiling)
+
+  // The exact lowest and highest shares decide, and neither rounding nor the recorded share does.
+  claim result.in_time.verdict.follows(
+    is_at_least(timely.lowest, targets.min_timely),
+    is_at_least(timely.highest, targets.min_timely),
+  )
+  claim result.false_alarms.verdict.follows(
+    is_at_most(unneeded.lowest, targets.max_false_alarms),
+    is_at_most(unneeded.highest, targets.max_false_alarms),
+  )
+
+  claim (result.verdict is :failed)
+    == (result.in_time.verdict is :failed or result.false_alarms.verdict is :failed)
+  claim (result.verdict is :met)
+    == (result.in_time.verdict is :met and result.false_alarms.verdict is :met)
+
   in_time = score(shares.in_time(findings), :at_least, targets.min_timely)
   false_alarms = score(shares.false_alarms(findings), :at_most, targets.max_false_alarms)
   Judgment { in_time, false_alarms, verdict: overall(in_time.verdict, false_alarms.verdict) }
@@ -54,4 +76,25 @@ table overall(in_time: Verdict, false_alarms: Verdict) -> Verdict {
   _       | :failed => :failed
   :met    | :met    => :met
   _       | _       => :undecided
+}
+
+// The rest is only for the claims. A share out of nobody is both at least and at most any target.
+
+spec fn is_at_least(share: Share, target: Percent) -> Bool {
+  1000 * share.part >= target.units * share.whole
+}
+
+spec fn is_at_most(share: Share, target: Percent) -> Bool {
+  1000 * share.part <= target.units * share.whole
+}
+
+spec fn Verdict.follows(self, lowest_satisfies: Bool, highest_satisfies: Bool) -> Bool {
+  (self is :met) == (lowest_satisfies and highest_satisfies)
+    and (self is :failed) == not (lowest_satisfies or highest_satisfies)
+}
+
+spec fn Score.shows(self, exact: Shares, rounding: Round) -> Bool {
+  @recorded == exact.recorded.percent(rounding)
+    and @lowest == exact.lowest.percent(rounding)
+    and @highest == exact.highest.percent(rounding)
 }

@@ -11,7 +11,27 @@ pub fn people(findings: [Finding], is_counted: fn(Finding) -> Bool) -> Int {
   findings.sum(one => if is_counted(one) { Int(one.people) } else { 0 })
 }
 
+pub spec fn people_where(findings: [Finding], is_counted: fn(Finding) -> Bool) -> Int {
+  findings.sum(one => if is_counted(one) { Int(one.people) } else { 0 })
+}
+
 pub fn in_time(findings: [Finding]) -> Shares {
+  claim result.recorded.part == people_where(findings, one => one.outcome is :timely)
+  claim result.recorded.whole
+    == people_where(findings, one => one.outcome is :timely | :late | :missed)
+
+  claim result.lowest.part
+    == people_where(findings, one => one.outcome is :timely and not one.lacks_onset)
+  claim result.lowest.whole
+    == people_where(findings, one => one.outcome is not :unnecessary | :quiet)
+
+  claim result.highest.part == people_where(
+    findings,
+    one => one.outcome is :timely or (one.outcome is :unverified and one.is_warned),
+  )
+  claim result.highest.whole
+    == result.highest.part + people_where(findings, one => one.outcome is :late | :missed)
+
   sure = people(findings, one => one.outcome is :timely and not one.lacks_onset)
   timely = sure + people(findings, one => one.outcome is :timely and one.lacks_onset)
   verified = timely + people(findings, one => one.outcome is :late | :missed)
@@ -25,6 +45,16 @@ pub fn in_time(findings: [Finding]) -> Shares {
 }
 
 pub fn false_alarms(findings: [Finding]) -> Shares {
+  claim result.recorded.part == people_where(findings, one => one.outcome is :unnecessary)
+  claim result.recorded.whole == people_where(findings, one => one.is_warned and one.has_shaking)
+
+  claim result.lowest.part == result.recorded.part
+  claim result.lowest.whole == people_where(findings, one => one.is_warned)
+
+  claim result.highest.part
+    == result.recorded.part + people_where(findings, one => one.is_warned and not one.has_shaking)
+  claim result.highest.whole == result.lowest.whole
+
   unnecessary = people(findings, one => one.outcome is :unnecessary)
   with_data = people(findings, one => one.is_warned and one.has_shaking)
   without_data = people(findings, one => one.is_warned and not one.has_shaking)
@@ -37,6 +67,15 @@ pub fn false_alarms(findings: [Finding]) -> Shares {
 
 // Returns none for a share out of nobody.
 pub fn Share.percent(self, rounding: Round) -> Percent? {
+  claim (result is none) == (@whole == 0)
+  claim if result is some(shown) and rounding is :floor {
+    shown.units * @whole <= 1000 * @part < (shown.units + 1) * @whole
+  }
+
+  claim if result is some(shown) and rounding is :ceiling {
+    (shown.units - 1) * @whole < 1000 * @part <= shown.units * @whole
+  }
+
   if @whole == 0 { return none }
   Tenths(100).mul_div(@part, @whole, rounding) else panic("a share is at most 100%")
 }

@@ -1,5 +1,5 @@
 // The verdict on the network over all of its earthquakes, and the counts behind it.
-import ./card { Tally }
+import ./card { Card, Tally }
 import ./criteria { Intensity, Targets }
 import ./delays { Cause }
 import ./findings { Finding }
@@ -7,7 +7,6 @@ import ./grading { Outcome }
 import ./judgment { Judgment }
 import ./records { City }
 import ./review { Review }
-import ./shares
 
 pub data Counts { by_outcome: Map<Outcome, Tally>, unmatched: Tally, by_cause: Map<Cause, Tally> }
 
@@ -28,6 +27,24 @@ pub fn Assessment.new(
   targets: Targets,
   thresholds: [Intensity] = [],
 ) -> Assessment {
+  // The totals are the sums of the cards'.
+  claim every outcome: Outcome {
+    result.totals.by_outcome[outcome].cities
+        == review.events.sum(event => card.cities_graded(Card(review, event).grades, outcome))
+      and result.totals.by_outcome[outcome].people
+        == review.events.sum(event => card.people_graded(Card(review, event).grades, outcome))
+  }
+
+  claim result.totals.do_causes_add_up()
+
+  // The real threshold's row repeats the network's shares and verdicts.
+  claim result.thresholds.map(row => row.threshold) == thresholds
+  claim every row in result.thresholds {
+    if row.threshold == review.criteria.alert_threshold {
+      row.judgment == result.network and not row.is_estimate
+    }
+  }
+
   found = findings.recorded(review)
   by_city = found.group_by(one => one.city)
   Assessment {
@@ -57,16 +74,49 @@ fn ThresholdRow.new(review: Review, threshold: Intensity, targets: Targets) -> T
 }
 
 fn Counts.new(found: [Finding]) -> Counts {
-  Counts {
-    by_outcome: Map.of(
-      Outcome.all,
-      outcome => (outcome, tally(found, one => one.outcome == outcome and not one.is_unmatched)),
-    ),
-    unmatched: tally(found, one => one.is_unmatched),
-    by_cause: Map.of(Cause.all, cause => (cause, tally(found, one => one.cause == cause))),
+  claim result.has_outcomes_of(found)
+  claim if every one in found { one.has_cause_if_due() } { result.do_causes_add_up() }
+
+  var counts = Counts {
+    by_outcome: Map.of(Outcome.all, outcome => (outcome, Tally {})),
+    unmatched: Tally {},
+    by_cause: Map.of(Cause.all, cause => (cause, Tally {})),
+  }
+
+  for at, finding in found {
+    invariant counts.has_outcomes_of(found[..at])
+    invariant if every one in found { one.has_cause_if_due() } { counts.do_causes_add_up() }
+
+    if finding.is_unmatched {
+      add(edit counts.unmatched, finding)
+    } else {
+      add(edit counts.by_outcome[finding.outcome], finding)
+    }
+
+    if finding.cause is some(cause) { add(edit counts.by_cause[cause], finding) }
+  }
+
+  counts
+}
+
+fn add(edit tally: Tally, finding: Finding) {
+  tally.cities += 1
+  tally.people += finding.people
+}
+
+// The rest is only for the claims.
+
+spec fn Counts.has_outcomes_of(self, found: [Finding]) -> Bool {
+  every outcome: Outcome {
+    @by_outcome.get(outcome) is some(tally)
+      and tally.cities == findings.cities_graded(found, outcome)
+      and tally.people == findings.people_graded(found, outcome)
   }
 }
 
-fn tally(found: [Finding], is_counted: fn(Finding) -> Bool) -> Tally {
-  Tally { cities: found.count(is_counted), people: shares.people(found, is_counted) }
+spec fn Counts.do_causes_add_up(self) -> Bool {
+  late = @by_outcome.get(:late) else return false
+  missed = @by_outcome.get(:missed) else return false
+  @by_cause.values().sum(tally => tally.cities) == late.cities + missed.cities
+    and @by_cause.values().sum(tally => tally.people) == late.people + missed.people
 }

@@ -71,10 +71,8 @@ pub fn Card.new(review: Review, event: Event) -> Card {
 }
 
 pub fn Card.tally(self, outcome: Outcome) -> Tally {
-  spec graded = @grades.filter(grade => grade.outcome == outcome)
-
-  claim result.cities == graded.size
-  claim result.people == graded.sum(grade => grade.city.population)
+  claim result.cities == cities_graded(@grades, outcome)
+  claim result.people == people_graded(@grades, outcome)
 
   Tally {
     cities: @grades.count(grade => grade.outcome == outcome),
@@ -84,6 +82,14 @@ pub fn Card.tally(self, outcome: Outcome) -> Tally {
       0
     }),
   }
+}
+
+pub spec fn cities_graded(grades: [Grade], outcome: Outcome) -> Int {
+  grades.filter(grade => grade.outcome == outcome).size
+}
+
+pub spec fn people_graded(grades: [Grade], outcome: Outcome) -> Int {
+  grades.filter(grade => grade.outcome == outcome).sum(grade => grade.city.population)
 }
 
 pub proof fn everyone_is_counted_once(card: Card) {

@@ -7,7 +7,7 @@ pub data Share { part: Int, whole: Int } where 0 <= part <= whole
 // With all of the missing data, the share would be from `lowest` to `highest`.
 pub data Shares { recorded: Share, lowest: Share, highest: Share }
 
-pub fn people(findings: [Finding], is_counted: fn(Finding) -> Bool) -> Int {
+fn people(findings: [Finding], is_counted: fn(Finding) -> Bool) -> Int {
   findings.sum(one => if is_counted(one) { Int(one.people) } else { 0 })
 }
 

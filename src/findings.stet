@@ -35,7 +35,7 @@ pub fn recorded(review: Review) -> List<Finding> {
     + in_unmatched_alerts(review, review.criteria.alert_threshold)
 }
 
-fn recorded_in(review: Review, event: Event) -> List<Finding> {
+pub fn recorded_in(review: Review, event: Event) -> List<Finding> {
   claim result.size == review.cities.size
   claim every at, key in review.cities.keys() {
     result[at] == in_earthquake(
@@ -100,7 +100,7 @@ fn tried_in(
   })
 }
 
-fn in_earthquake(
+pub fn in_earthquake(
   earthquake: Earthquake,
   key: CityKey,
   city: City,
@@ -125,7 +125,7 @@ fn in_earthquake(
   }
 }
 
-fn in_unmatched_alerts(review: Review, threshold: Intensity) -> List<Finding> {
+pub fn in_unmatched_alerts(review: Review, threshold: Intensity) -> List<Finding> {
   claim every one in result { one.is_unmatched and one.cause is none }
 
   trial.unmatched_warnings(review, threshold).map(warning => Finding {

@@ -65,13 +65,6 @@ pub fn tried(review: Review, threshold: Intensity) -> List<Finding> {
   graded = review.events.flat_map(event => tried_in(review, event, threshold, usual))
   prove if threshold == review.criteria.alert_threshold {
     identical(graded, review.events.flat_map(event => recorded_in(review, event)))
-  } by {
-    flat_map_same(
-      review.events,
-      event => tried_in(review, event, threshold, usual),
-      review.events,
-      event => recorded_in(review, event),
-    )
   }
 
   graded + in_unmatched_alerts(review, threshold)

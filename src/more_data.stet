@@ -7,6 +7,7 @@ import ./records { City, CityKey, Earthquake }
 import ./review { Event, Review }
 import ./shares { Share, Shares, people_where }
 
+// The two reviews differ only in their stations.
 pub proof fn more_data_only_narrows(before: Review, after: Review, targets: Targets) {
   require identical(after.criteria, before.criteria), identical(after.cities, before.cities)
   require identical(after.unmatched, before.unmatched)
@@ -23,7 +24,6 @@ pub proof fn more_data_only_narrows(before: Review, after: Review, targets: Targ
   claim was.verdict is :undecided or now.verdict == was.verdict
 
   events_narrow(before, after, before.events, after.events)
-  prove all_narrow(findings.recorded(after), findings.recorded(before))
   judgment_narrows(findings.recorded(before), findings.recorded(after), targets)
 }
 
@@ -54,6 +54,8 @@ spec fn is_within(now: Score, was: Score, of_nobody: Percent) -> Bool {
     and (now.highest else of_nobody) <= (was.highest else of_nobody)
     and (was.verdict is :undecided or now.verdict == was.verdict)
 }
+
+// The proof goes from one city in one earthquake, to the totals of people, to the rounded shares.
 
 // Which way a finding goes, where missing data is read for the network or against it.
 spec fn is_surely_in_time(one: Finding) -> Bool { one.outcome is :timely and not one.lacks_onset }
@@ -160,7 +162,7 @@ proof fn in_time_narrows(before: [Finding], after: [Finding]) {
   people_grow(before, after, is_surely_in_time)
   people_grow(before, after, is_surely_failed)
   people_grow(after, before, may_be_in_time)
-  people_grow(after, before, may_be_failed)
+  people_grow(after, before, may_be_failed)  // This is the rest of the lowest share.
 }
 
 proof fn in_time_bounds(found: [Finding]) {

@@ -27,6 +27,8 @@ pub fn Assessment.new(
   targets: Targets,
   thresholds: [Intensity] = [],
 ) -> Assessment {
+  claim result.network == Judgment(findings.recorded(review), targets)
+
   // The totals are the sums of the cards'.
   claim every outcome: Outcome {
     result.totals.by_outcome[outcome].cities

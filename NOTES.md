@@ -1,7 +1,7 @@
 # Notes
 
 ## Open questions
-None.
+- Should a missing onset be able to hold back a `failed`, when there's a blind zone? A late or missed city that isn't excused, and has a strong station with no onset, would be excused if that onset turned out to be inside the zone. Counting it in the highest share in time would break rule 11. So with a zone above 0, the highest share leaves it out, and a verdict can be `undecided` until the onset is supplied. The city isn't excused: the recorded and lowest shares count it, and the "Excused" table doesn't.
 
 ## Rules that must always hold
 1. A revision issued after strong shaking began never counts as timely.
@@ -17,6 +17,9 @@ None.
 11. Supplying shaking for a city that had none, or a strong station's missing onset, never overturns a `met` or a `failed`, and never widens the range from lowest to highest.
 12. `verdict`'s totals are the sums of the report's, and every late or missed city is under exactly one cause.
 13. In `verdict`, the real threshold's row repeats the network's recorded shares and verdict.
+14. Without `blind_zone_seconds`, nobody is excused, and there's no "Excused" table.
+15. The blind zone changes no outcome, no cause and no share of false alarms.
+16. A wider blind zone never makes a share in time worse.
 
 ## Other rules
 - A warning is adequate if its forecast for the city reaches the alert threshold, and understates strong shaking by no more than the criteria allow.
@@ -41,6 +44,8 @@ None.
 - In `verdict`, a city is warned if any forecast at or above the threshold reached it. So one that's missed for an inadequate warning is still warned, and one that shook strongly with no onset has shaking data.
 - A share out of nobody satisfies its target, so in a range it stands for 100% in time, or for no false alarms.
 - Under another threshold, a city that would be timely is left out of the lowest share in time if a strong station has no onset, even if the report has no "Check" for it.
+- A timely city with a missing onset counts against the lowest share in time, even if its known onset is inside the blind zone.
+- A `blind_zone_seconds` of `null` is missing, as any optional criterion's is.
 - `verdict` marks every threshold below the real one as estimated, even if no delivery was assumed. A threshold that's given twice gets two rows.
 - A target is read as `max_underestimate` is, so it may be in quotes or end in zeros, and `null` is missing. If both are missing, `verdict` names both.
 - Several rows of shaking for a city give their highest intensity, and the earliest onset of those that shook strongly. A weaker row's onset is ignored. Several deliveries of a revision give the earliest. Any other repeated row is refused.

@@ -23,12 +23,15 @@ pub data Criteria {
   default_delivery: Span,  // The delay that a what-if assumes for a city with no deliveries.
   min_timely_percent: Percent? = none,  // Only a verdict needs these two.
   max_false_alarm_percent: Percent? = none,
+  // A verdict excuses a city that shook sooner than this after the origin.
+  blind_zone: Span? = none,
 }
 
 pub Criteria is Json {
   min_lead as "min_lead_seconds"
   match_window as "match_seconds"
   default_delivery as "default_delivery_seconds"
+  blind_zone as "blind_zone_seconds"
 }
 
 pub data Targets { min_timely: Percent, max_false_alarms: Percent }

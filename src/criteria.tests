@@ -34,9 +34,22 @@ test "any other criterion can be 0, but not negative" {
     "min_lead_seconds",
     "max_underestimate",
     "default_delivery_seconds",
+    "blind_zone_seconds",
   )
   expect read_with(name, "0") succeeds
   expect read_with(name, "-1") fails _
+}
+
+test "the blind zone is read as the least lead is, but may be missing" {
+  value = each("0", "10.5", "1e1", "0.0000019", "-0.000001", "1e30", `"11"`, `"11s"`, "true")
+  lead: Duration? = read_with("min_lead_seconds", value).min_lead catch _ { none }
+  if lead is none {
+    expect read_with("blind_zone_seconds", value) fails _
+  } else {
+    expect read_with("blind_zone_seconds", value).blind_zone == lead
+  }
+
+  expect read_with("blind_zone_seconds", "null").blind_zone is none
 }
 
 test "a target is from 0 to 100, with at most one decimal place" {

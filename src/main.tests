@@ -29,6 +29,13 @@ fn replace_targets(members: Str) {
   write_file("example/criteria.json", "{required}{comma}{members}}")
 }
 
+// Gives the example a blind zone, beside its own targets.
+fn set_blind_zone(seconds: Str) {
+  replace_targets(
+    `"min_timely_percent": 80, "max_false_alarm_percent": 10, "blind_zone_seconds": ` + seconds
+  )
+}
+
 fn printed(lines: Str) -> CommandResult { CommandResult { stdout: "{lines}\n" } }
 
 fn refused(message: Str) -> CommandResult {
@@ -96,6 +103,23 @@ test "every command refuses a bad target" with scenarios {
   with_example(() => {
     replace_targets("\"{name}\": {value}")
     expect run_command(command) == refused("criteria.json: \"{name}\": {reason}")
+  })
+}
+
+test "every command refuses a negative blind zone" with scenarios {
+  command = each("report example", "explain example Puebla", "what-if example 4", "verdict example")
+  with_example(() => {
+    set_blind_zone("-1")
+    expect run_command(command) == refused(`criteria.json: "blind_zone_seconds": can't be negative`)
+  })
+}
+
+test "only verdict heeds the blind zone" with scenarios {
+  with_example(() => {
+    set_blind_zone("11")
+    expect run_command("report example") == CommandResult { stdout: expected_report }
+    expect run_command("explain example Chilpancingo") == CommandResult { stdout: expected_explain }
+    expect run_command("what-if example 4 5") == CommandResult { stdout: expected_what_if }
   })
 }
 

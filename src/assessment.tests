@@ -1,11 +1,11 @@
 import random
 import ./card { Card }
-import ./criteria { Percent }
-import ./helpers { doublet, usual }
+import ./criteria { Criteria, Percent }
+import ./helpers { doublet, notice, send, shook, usual }
 import ./judgment { Score, Verdict }
 import ./records { Records }
 import ./trial { Trial }
-import ./worlds { Quake, Station, Town, World, strong, worlds }
+import ./worlds { Quake, Rules, Second, Station, Town, World, strong, worlds }
 
 const strictest = Targets { min_timely: 100, max_false_alarms: 0 }
 
@@ -97,6 +97,50 @@ test "more data never widens a range or overturns a verdict" (seed: Int, targets
       expect_narrower(before.in_time, after.in_time, of_nobody: 100)
       expect_narrower(before.false_alarms, after.false_alarms, of_nobody: 0)
       expect before.verdict is :undecided or after.verdict == before.verdict
+    }
+  }
+}
+
+test "a verdict isn't failed while a missing onset could still excuse the city" {
+  (onset, verdict) = each((10s, Verdict.met), (11s, Verdict.failed))
+  criteria = Criteria { ..usual, blind_zone: 11s }
+  var records = doublet()
+  for city in ["Acapulco", "Puebla", "Toluca"] { records.add_shaking("second", city, shook(3)) }
+  send(edit records, "A", 0s, "Puebla", notice(1, 5s, 6, 6s))
+  records.add_shaking("first", "Puebla", shook(6, 30s))
+  records.add_shaking("first", "Toluca", shook(3))
+
+  var supplied = copy records
+  supplied.add_shaking("first", "Acapulco", shook(6, onset))
+  records.add_shaking("first", "Acapulco", shook(6))
+
+  expect Assessment(Review(records, criteria), strictest).network.in_time
+    == Score { target: 100, recorded: 2.7, lowest: 2.7, highest: 100, verdict: :undecided }
+  expect Assessment(Review(supplied, criteria), strictest).network.verdict == verdict
+}
+
+fn with_zone(world: World, blind_zone: Second?) -> World {
+  World { ..world, rules: Rules { ..world.rules, blind_zone } }
+}
+
+test "a wider blind zone never makes a share in time worse, and changes no other count" (
+  seed: Int,
+  targets: Targets,
+) {
+  set_time_limit(120s)
+  var rng = random.new(seed)
+  for world in worlds(seed) {
+    least = world.rules.blind_zone else 0
+    wider = with_zone(world, Second(least + rng.below(9 - least)))
+    expect Assessment(wider.review(), targets).totals == Assessment(world.review(), targets).totals
+
+    later = judgments(wider, targets)
+    for index, before in judgments(world, targets) {
+      after = later[index]
+      expect (before.in_time.recorded else 100) <= (after.in_time.recorded else 100)
+      expect (before.in_time.lowest else 100) <= (after.in_time.lowest else 100)
+      expect (before.in_time.highest else 100) <= (after.in_time.highest else 100)
+      expect after.false_alarms == before.false_alarms
     }
   }
 }

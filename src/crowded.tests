@@ -367,12 +367,27 @@ test "unmatched alerts are marked just when the recorded deliveries don't give t
 }
 
 // One town in one earthquake, or in one unmatched alert.
-data Counted { town: Town, outcome: Outcome, is_warned: Bool, has_data: Bool, is_checked: Bool }
+data Counted {
+  town: Town,
+  outcome: Outcome,
+  is_warned: Bool,
+  has_data: Bool,
+  is_checked: Bool,
+  is_excused: Bool = false,
+  is_excused_at_best: Bool = false,  // It would be if every missing onset were at the origin.
+}
+
+fn World.is_excused(self, row: Retried, onsets: [Int]) -> Bool {
+  row.tried is :late | :missed
+    and @rules.blind_zone is some(zone)
+    and onsets.any(onset => onset < @start(row.quake).origin + zone)
+}
 
 fn World.counted(self, threshold: Int) -> List<Counted> {
   graded = @retried(threshold).map(row => {
     case = @case(row.quake, row.town)
     its_stations = @stations.filter(one => one.quake == row.quake and one.town == row.town)
+    onsets = its_stations.filter(one => one.peak >= strong).map(one => one.onset)
     Counted {
       town: row.town,
       outcome: row.tried,
@@ -381,6 +396,11 @@ fn World.counted(self, threshold: Int) -> List<Counted> {
       has_data: not its_stations.is_empty(),
       is_checked: row.tried is :timely
         and its_stations.any(one => one.peak >= strong and one.onset is none),
+      is_excused: @is_excused(row, onsets.filter_map(onset => onset)),
+      is_excused_at_best: @is_excused(
+        row,
+        onsets.map(onset => onset else @start(row.quake).origin),
+      ),
     }
   })
 
@@ -412,7 +432,7 @@ fn model_score(shares: [(Int, Int)], target: Percent, is_minimum: Bool) -> Score
 
 fn model_judgment(all: [Counted], targets: Targets, weight: fn(Town) -> Int) -> Judgment {
   var timely = 0, unchecked = 0, late_or_missed = 0, unverified = 0, warned_unverified = 0
-  var unnecessary = 0, warned = 0, warned_without_data = 0
+  var unnecessary = 0, warned = 0, warned_without_data = 0, excused = 0, excused_at_best = 0
   for one in all {
     count = weight(one.town)
     if one.outcome is :timely { timely += count }
@@ -423,12 +443,14 @@ fn model_judgment(all: [Counted], targets: Targets, weight: fn(Town) -> Int) -> 
     if one.outcome is :unnecessary { unnecessary += count }
     if one.is_warned { warned += count }
     if one.is_warned and not one.has_data { warned_without_data += count }
+    if one.is_excused { excused += count }
+    if one.is_excused_at_best { excused_at_best += count }
   }
 
   in_time_shares = [
-    (timely, timely + late_or_missed),
-    (unchecked, timely + late_or_missed + unverified),
-    (timely + warned_unverified, timely + warned_unverified + late_or_missed),
+    (timely, timely + late_or_missed - excused),
+    (unchecked, timely + late_or_missed + unverified - excused),
+    (timely + warned_unverified, timely + warned_unverified + late_or_missed - excused_at_best),
   ]
   false_alarm_shares = [
     (unnecessary, warned - warned_without_data),

@@ -9,6 +9,12 @@ import ./review { Event, Review }
 import ./trial
 import ./what_if
 
+// Whether the blind zone takes a late or missed city out of the share in time.
+pub type Excuse =
+  | unexcused
+  | excused
+  | possible  // It isn't excused, but a missing onset could turn out to be inside the zone.
+
 pub data Finding {
   city: CityKey,
   people: u32,
@@ -18,6 +24,7 @@ pub data Finding {
   has_shaking: Bool,
   lacks_onset: Bool = false,  // A station that shook strongly has none.
   is_unmatched: Bool = false,
+  excuse: Excuse = :unexcused,
 }
 
 pub fn recorded(review: Review) -> List<Finding> {
@@ -107,15 +114,27 @@ pub fn in_earthquake(
   // Only a city that was warned, and has shaking data, is ever a recorded false alarm.
   claim if result.outcome is :unnecessary { result.is_warned and result.has_shaking }
 
+  outcome = evidence.outcome(criteria)
+  lacks_onset = earthquake.lacks_onset(key, criteria)
   Finding {
     city: key,
     people: city.population,
-    outcome: evidence.outcome(criteria),
+    outcome,
     cause: delays.cause(evidence, criteria),
     is_warned: what_if.has_warned(evidence.notices, criteria.alert_threshold),
     has_shaking: evidence.shaking is not none,
-    lacks_onset: earthquake.lacks_onset(key, criteria),
+    lacks_onset,
+    excuse: excuse(outcome, evidence, lacks_onset, criteria),
   }
+}
+
+fn excuse(outcome: Outcome, evidence: Evidence, lacks_onset: Bool, criteria: Criteria) -> Excuse {
+  zone = criteria.blind_zone else return :unexcused
+
+  // No shaking begins before its origin, so not even a missing onset can be inside a zone of 0.
+  if zone == 0s or outcome is not :late | :missed { return :unexcused }
+  if evidence.shaking?.onset is some(onset) and onset - evidence.origin < zone { return :excused }
+  if lacks_onset { :possible } else { :unexcused }
 }
 
 pub fn in_unmatched_alerts(review: Review, threshold: Intensity) -> List<Finding> {

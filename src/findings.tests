@@ -1,3 +1,4 @@
+import ./grading { Shaking }
 import ./helpers { doublet, notice, send, shook, usual }
 import ./records { Records }
 
@@ -47,4 +48,23 @@ test "an unmatched alert counts each city that it warned once" {
   unmatched = recorded(Review(records, usual)).filter(finding => finding.is_unmatched)
   expect unmatched.map(finding => finding.people) == [20, 20]
   expect unmatched.all(finding => finding.is_warned and not finding.has_shaking)
+}
+
+test "a missed city is excused if it shook strongly before the blind zone ended" {
+  (zone, stations, expected) = each<(Span?, List<Shaking>, Excuse)>(
+    (11s, [shook(6, 11s - 1us), shook(6, 20s)], :excused),
+    (11s, [shook(6, 11s), shook(6, 20s)], :unexcused),
+    (11s, [shook(4, 1s), shook(6, 20s)], :unexcused),
+    (11s, [shook(4), shook(6, 20s)], :unexcused),
+    (11s, [shook(6), shook(6, 1s)], :excused),
+    (11s, [shook(6), shook(6, 20s)], :possible),
+    (1us, [shook(6), shook(6)], :possible),
+    (0s, [shook(6), shook(6, 0s)], :unexcused),
+    (none, [shook(6), shook(6, 0s)], :unexcused),
+  )
+  var records = doublet()
+  for station in stations { records.add_shaking("first", "Puebla", station) }
+
+  finding = puebla(records, Criteria { ..usual, blind_zone: zone })
+  expect finding.outcome is :missed and finding.excuse == expected
 }

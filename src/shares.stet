@@ -17,30 +17,36 @@ pub spec fn people_where(findings: [Finding], is_counted: fn(Finding) -> Bool) -
 
 pub fn in_time(findings: [Finding]) -> Shares {
   claim result.recorded.part == people_where(findings, one => one.outcome is :timely)
-  claim result.recorded.whole
-    == people_where(findings, one => one.outcome is :timely | :late | :missed)
+  claim result.recorded.whole == people_where(
+    findings,
+    one => one.outcome is :timely
+      or (one.outcome is :late | :missed and one.excuse is not :excused),
+  )
 
   claim result.lowest.part
     == people_where(findings, one => one.outcome is :timely and not one.lacks_onset)
   claim result.lowest.whole
-    == people_where(findings, one => one.outcome is not :unnecessary | :quiet)
+    == result.recorded.whole + people_where(findings, one => one.outcome is :unverified)
 
   claim result.highest.part == people_where(
     findings,
     one => one.outcome is :timely or (one.outcome is :unverified and one.is_warned),
   )
   claim result.highest.whole
-    == result.highest.part + people_where(findings, one => one.outcome is :late | :missed)
+    == result.highest.part
+      + people_where(findings, one => one.outcome is :late | :missed and one.excuse is :unexcused)
 
   sure = people(findings, one => one.outcome is :timely and not one.lacks_onset)
   timely = sure + people(findings, one => one.outcome is :timely and one.lacks_onset)
-  verified = timely + people(findings, one => one.outcome is :late | :missed)
+  failed = people(findings, one => one.outcome is :late | :missed and one.excuse is :unexcused)
+  excusable = people(findings, one => one.outcome is :late | :missed and one.excuse is :possible)
+  verified = timely + failed + excusable
   warned = people(findings, one => one.outcome is :unverified and one.is_warned)
   unwarned = people(findings, one => one.outcome is :unverified and not one.is_warned)
   Shares {
     recorded: Share { part: timely, whole: verified },
     lowest: Share { part: sure, whole: verified + warned + unwarned },
-    highest: Share { part: timely + warned, whole: verified + warned },
+    highest: Share { part: timely + warned, whole: timely + warned + failed },
   }
 }
 

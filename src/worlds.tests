@@ -34,6 +34,7 @@ pub data Rules {
   match_seconds: Second,
   match_km: Int,
   default_delay: Second,
+  blind_zone: Second?,
 }
 
 pub data Start { origin: Second, place: Place }
@@ -65,6 +66,7 @@ fn draw_rules(edit rng: random.Rng) -> Rules {
     match_seconds: 1 + rng.below(8),
     match_km: pick(edit rng, [30, 60, 150]),
     default_delay: draw_second(edit rng),
+    blind_zone: if rng.below(2) == 0 { none } else { draw_second(edit rng) },
   }
 }
 
@@ -114,6 +116,7 @@ fn Rules.criteria(self) -> Criteria {
     match_window: @match_seconds * 1s,
     match_km: F64(@match_km),
     default_delivery: @default_delay * 1s,
+    blind_zone: @blind_zone.map(seconds => seconds * 1s),
   }
 }
 

@@ -18,6 +18,7 @@ pub data ThresholdRow { threshold: Intensity, judgment: Judgment, is_estimate: B
 pub data Assessment {
   network: Judgment,
   totals: Counts,
+  excused: Tally?,  // This is none if the criteria have no blind zone.
   cities: List<CityRow>,
   thresholds: List<ThresholdRow>,
 }
@@ -52,9 +53,15 @@ pub fn Assessment.new(
   Assessment {
     network: Judgment(found, targets),
     totals: Counts(found),
+    excused: review.criteria.blind_zone.map(_ => tally_excused(found)),
     cities: review.cities.map((key, city) => CityRow(city, by_city.get(key) else [], targets)),
     thresholds: thresholds.map(threshold => ThresholdRow(review, threshold, targets)),
   }
+}
+
+fn tally_excused(found: [Finding]) -> Tally {
+  excused = found.filter(one => one.excuse is :excused)
+  Tally { cities: excused.size, people: excused.sum(one => Int(one.people)) }
 }
 
 fn CityRow.new(city: City, found: [Finding], targets: Targets) -> CityRow {

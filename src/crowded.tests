@@ -481,6 +481,18 @@ test "the network's verdict matches the model, under every threshold" (
   }
 }
 
+test "the excused are the model's, whatever other thresholds are tried" (
+  seed: Int,
+  targets: Targets,
+) {
+  set_time_limit(120s)
+  for world in worlds(seed) {
+    excused = world.counted(world.rules.threshold).filter(one => one.is_excused)
+    expect Assessment(world.review(), targets, [6]).excused
+      == world.rules.blind_zone.map(_ => tally(excused.map(one => one.town)))
+  }
+}
+
 test "each city's row matches the model" (seed: Int, targets: Targets) {
   set_time_limit(120s)
   for world in worlds(seed) {

@@ -25,7 +25,7 @@ fn replace_rows(sheet: Sheet, rows: Str) {
 fn replace_targets(members: Str) {
   text = read_file("example/criteria.json") else panic("the example has criteria")
   (required, _) = text.cut_text(",\n  \"min_timely_percent")
-  comma = if members.is_empty() { "" } else { "," }
+  comma = if members.is_empty() { "" } else { ",\n  " }
   write_file("example/criteria.json", "{required}{comma}{members}}")
 }
 
@@ -949,6 +949,145 @@ test "a verdict ends with a row for each threshold, in the order given" with sce
             3.5   100.0%         30.8%  failed (estimated)
             4.5    88.8%          0.0%  failed
               6    22.2%          0.0%  failed
+      """)
+  })
+}
+
+test "a city in the blind zone is excused in the verdict, and still late in the report"
+    with scenarios {
+  with_example(() => {
+    set_blind_zone("11")
+    replace_rows(:cities, """
+      Acapulco,300
+      Chilpancingo,100
+      Puebla,600
+      """)
+    replace_rows(:earthquakes, "q,2026-03-01T12:00:00Z,16.8,-99.6")
+    replace_rows(:revisions, "A,1,2026-03-01T12:00:06Z,2026-03-01T12:00:00Z,16.8,-99.6")
+    replace_rows(:forecasts, """
+      A,1,Acapulco,7
+      A,1,Chilpancingo,6
+      A,1,Puebla,5
+      """)
+    replace_rows(:deliveries, """
+      A,1,Acapulco,2026-03-01T12:00:07Z
+      A,1,Chilpancingo,2026-03-01T12:00:21Z
+      A,1,Puebla,2026-03-01T12:00:08Z
+      """)
+    replace_rows(:shaking, """
+      q,Acapulco,7,2026-03-01T12:00:10Z
+      q,Chilpancingo,6,2026-03-01T12:00:24Z
+      q,Puebla,5,2026-03-01T12:01:10Z
+      """)
+
+    expect run_command("verdict example") == printed("""
+      Verdict: met
+
+      Measure               Target  Recorded  Lowest  Highest  Verdict
+      in time       at least 80.0%     85.7%   85.7%    85.7%  met
+      false alarms   at most 10.0%      0.0%    0.0%     0.0%  met
+
+      All earthquakes   Cities  People
+      timely                 1     600
+      late                   2     400
+      missed                 0       0
+      unnecessary            0       0
+      quiet                  0       0
+      unverified             0       0
+      unmatched alerts       0       0
+
+      Cause                             Cities  People
+      no forecast                            0       0
+      underestimated                         0       0
+      slow detection                         1     300
+      slow delivery                          1     100
+      not delivered                          0       0
+      slow detection and not delivered       0       0
+
+      Excused     Cities  People
+      blind zone       1     300
+
+      City          Timely  Late  Missed  Unnecessary  Quiet  Unverified  Unmatched  In time  False alarms  Verdict
+      Acapulco           0     1       0            0      0           0          0        -          0.0%  met
+      Chilpancingo       0     1       0            0      0           0          0     0.0%          0.0%  failed
+      Puebla             1     0       0            0      0           0          0   100.0%          0.0%  met
+      """)
+
+    expect run_command("report example") == printed("""
+      Earthquake q, 2026-03-01T12:00:00Z
+
+      City          People  Shaking  Outcome  Warning  Lead  Detection  Delivery  Cause
+      Acapulco         300        7  late     A/1       3 s        6 s       1 s  slow detection
+      Chilpancingo     100        6  late     A/1       3 s        6 s      15 s  slow delivery
+      Puebla           600        5  timely   A/1      62 s        6 s       2 s  -
+
+      Outcome      Cities  People
+      timely            1     600
+      late              2     400
+      missed            0       0
+      unnecessary       0       0
+      quiet             0       0
+      unverified        0       0
+      """)
+
+    set_blind_zone("-1")
+    expect run_command("report example")
+      == refused(`criteria.json: "blind_zone_seconds": can't be negative`)
+  })
+}
+
+test "a blind zone of 0 excuses nobody, and still has its table" with scenarios {
+  with_example(() => {
+    set_blind_zone("0")
+    replace_rows(:cities, """
+      Acapulco,300
+      Puebla,700
+      """)
+    replace_rows(:earthquakes, "q,2026-03-01T12:00:00Z,16.8,-99.6")
+    replace_rows(:revisions, "A,1,2026-03-01T12:00:06Z,2026-03-01T12:00:00Z,16.8,-99.6")
+    replace_rows(:forecasts, """
+      A,1,Acapulco,7
+      A,1,Puebla,5
+      """)
+    replace_rows(:deliveries, """
+      A,1,Acapulco,2026-03-01T12:00:07Z
+      A,1,Puebla,2026-03-01T12:00:08Z
+      """)
+    replace_rows(:shaking, """
+      q,Acapulco,7,2026-03-01T12:00:00Z
+      q,Puebla,5,2026-03-01T12:01:10Z
+      """)
+
+    expect run_command("verdict example") == printed("""
+      Verdict: failed
+
+      Measure               Target  Recorded  Lowest  Highest  Verdict
+      in time       at least 80.0%     70.0%   70.0%    70.0%  failed
+      false alarms   at most 10.0%      0.0%    0.0%     0.0%  met
+
+      All earthquakes   Cities  People
+      timely                 1     700
+      late                   1     300
+      missed                 0       0
+      unnecessary            0       0
+      quiet                  0       0
+      unverified             0       0
+      unmatched alerts       0       0
+
+      Cause                             Cities  People
+      no forecast                            0       0
+      underestimated                         0       0
+      slow detection                         1     300
+      slow delivery                          0       0
+      not delivered                          0       0
+      slow detection and not delivered       0       0
+
+      Excused     Cities  People
+      blind zone       0       0
+
+      City      Timely  Late  Missed  Unnecessary  Quiet  Unverified  Unmatched  In time  False alarms  Verdict
+      Acapulco       0     1       0            0      0           0          0     0.0%          0.0%  failed
+      Puebla         1     0       0            0      0           0          0   100.0%          0.0%  met
       """)
   })
 }

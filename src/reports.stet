@@ -272,8 +272,12 @@ pub fn verdict(assessment: Assessment) -> Text {
     score_table(assessment.network),
     outcome_table(assessment.totals),
     cause_table(assessment.totals),
-    city_table(assessment.cities),
   ]
+  if assessment.excused is some(excused) {
+    sections.push(tallies("Excused", [tally_row("blind zone", excused)]))
+  }
+
+  sections.push(city_table(assessment.cities))
   if not assessment.thresholds.is_empty() { sections.push(threshold_table(assessment.thresholds)) }
   sections.join("\n")
 }

@@ -1,6 +1,7 @@
 #!/usr/bin/env python3
 # Runs each command on a national archive: 2,500 municipalities, and 100 earthquakes that come in
 # pairs 10 s apart. Each alert has 4 revisions, so there are a million forecasts.
+import json
 import os
 import shutil
 import subprocess
@@ -48,6 +49,16 @@ verdict = run("verdict", ".", "7")
 assert "in time at least 80.0% 50.0% 50.0% 50.0% failed" in verdict
 assert "slow detection 125,000 125,000,000" in verdict
 assert "c2499 100 0 0 0 0 0 0 100.0% 0.0% met" in verdict
+assert verdict[-1] == "7 0.0% - failed"
+
+# A blind zone excuses the even cities, whether they're late or, under a threshold of 7, missed.
+criteria = json.loads(Path("criteria.json").read_text())
+Path("criteria.json").write_text(json.dumps({**criteria, "blind_zone_seconds": 11}))
+verdict = run("verdict", ".", "7")
+assert "in time at least 80.0% 100.0% 100.0% 100.0% met" in verdict
+assert "slow detection 125,000 125,000,000" in verdict
+assert "blind zone 125,000 125,000,000" in verdict
+assert "c2498 0 100 0 0 0 0 0 - 0.0% met" in verdict
 assert verdict[-1] == "7 0.0% - failed"
 
 # One alert has 200,000 revisions in 200 s, and every other one fits nothing and has to follow.

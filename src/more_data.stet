@@ -36,12 +36,14 @@ spec fn stations_fill_in(after: [Shaking], before: [Shaking]) -> Bool {
 }
 
 spec fn event_fills_in(after: Event, before: Event) -> Bool {
-  identical(after.entries, before.entries) and every city: CityKey {
-    stations_fill_in(
-      after.earthquake.stations.get(city) else [],
-      before.earthquake.stations.get(city) else [],
-    )
-  }
+  identical(after.entries, before.entries)
+    and after.earthquake.source.origin == before.earthquake.source.origin
+    and every city: CityKey {
+      stations_fill_in(
+        after.earthquake.stations.get(city) else [],
+        before.earthquake.stations.get(city) else [],
+      )
+    }
 }
 
 spec fn events_fill_in(after: [Event], before: [Event]) -> Bool {
@@ -64,10 +66,17 @@ spec fn may_be_in_time(one: Finding) -> Bool {
   one.outcome is :timely or (one.outcome is :unverified and one.is_warned)
 }
 
-spec fn is_surely_failed(one: Finding) -> Bool { one.outcome is :late | :missed }
+spec fn is_surely_failed(one: Finding) -> Bool {
+  one.outcome is :late | :missed and one.excuse is :unexcused
+}
 
 spec fn may_be_failed(one: Finding) -> Bool {
-  one.outcome is not :unnecessary | :quiet and not is_surely_in_time(one)
+  match one.outcome {
+    :timely => one.lacks_onset
+    :late | :missed => one.excuse is not :excused
+    :unnecessary | :quiet => false
+    :unverified => true
+  }
 }
 
 spec fn is_surely_false(one: Finding) -> Bool { one.outcome is :unnecessary }

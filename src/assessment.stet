@@ -7,6 +7,7 @@ import ./grading { Outcome }
 import ./judgment { Judgment }
 import ./records { City }
 import ./review { Review }
+import ./shares
 
 pub data Counts { by_outcome: Map<Outcome, Tally>, unmatched: Tally, by_cause: Map<Cause, Tally> }
 
@@ -39,6 +40,13 @@ pub fn Assessment.new(
   }
 
   claim result.totals.do_causes_add_up()
+
+  claim (result.excused is none) == (review.criteria.blind_zone is none)
+  claim if result.excused is some(excused) {
+    excused.cities == findings.recorded(review).count(one => one.excuse is :excused)
+      and excused.people
+        == shares.people_where(findings.recorded(review), one => one.excuse is :excused)
+  }
 
   // The real threshold's row repeats the network's shares and verdicts.
   claim result.thresholds.map(row => row.threshold) == thresholds

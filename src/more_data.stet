@@ -141,7 +141,7 @@ proof fn events_narrow(before: Review, after: Review, was: [Event], now: [Event]
   }
 }
 
-proof fn people_grow(fewer: [Finding], more: [Finding], is_counted: fn(Finding) -> Bool) {
+pub proof fn people_grow(fewer: [Finding], more: [Finding], is_counted: fn(Finding) -> Bool) {
   require fewer.size == more.size
   require every at, one in fewer {
     more[at].people == one.people and (is_counted(more[at]) or not is_counted(one))
@@ -155,7 +155,7 @@ proof fn people_grow(fewer: [Finding], more: [Finding], is_counted: fn(Finding) 
 }
 
 // A share is no less if its part grows and the rest shrinks.
-spec fn is_no_less(more: Share, less: Share) -> Bool {
+pub spec fn is_no_less(more: Share, less: Share) -> Bool {
   less.part <= more.part and more.whole - more.part <= less.whole - less.part
 }
 
@@ -208,7 +208,7 @@ proof fn false_alarm_bounds(found: [Finding]) {
   claim shares.false_alarms(found).highest.part == people_where(found, may_be_false)
 }
 
-proof fn percent_grows(less: Share, more: Share) {
+pub proof fn percent_grows(less: Share, more: Share) {
   require is_no_less(more, less)
 
   claim (less.percent(:floor) else 100) <= (more.percent(:floor) else 100)

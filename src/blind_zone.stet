@@ -80,21 +80,6 @@ spec fn all_excuse_more(now: [Finding], was: [Finding]) -> Bool {
   now.size == was.size and every at, one in was { excuses_more(now[at], one) }
 }
 
-proof fn finding_excuses_more(
-  event: Event,
-  key: CityKey,
-  city: City,
-  before: Criteria,
-  after: Criteria,
-) {
-  require is_wider(after, before)
-
-  claim excuses_more(
-    findings.in_earthquake(event.earthquake, key, city, event.evidence(key, after), after),
-    findings.in_earthquake(event.earthquake, key, city, event.evidence(key, before), before),
-  )
-}
-
 proof fn events_excuse_more(before: Review, after: Review, events: [Event]) {
   require is_wider(after.criteria, before.criteria), identical(after.cities, before.cities)
 
@@ -107,8 +92,6 @@ proof fn events_excuse_more(before: Review, after: Review, events: [Event]) {
     events_excuse_more(before, after, events[..events.size - 1])
     prove every at, key in before.cities.keys() {
       excuses_more(findings.recorded_in(after, last)[at], findings.recorded_in(before, last)[at])
-    } by {
-      finding_excuses_more(last, key, before.cities[key], before.criteria, after.criteria)
     }
   }
 }

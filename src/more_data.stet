@@ -168,7 +168,7 @@ proof fn in_time_narrows(before: [Finding], after: [Finding]) {
 
   in_time_bounds(before)
   in_time_bounds(after)
-  people_grow(before, after, is_surely_in_time)
+  people_grow(before, after, is_surely_in_time)  // This is the part of the lowest share.
   people_grow(before, after, is_surely_failed)
   people_grow(after, before, may_be_in_time)
   people_grow(after, before, may_be_failed)  // This is the rest of the lowest share.

@@ -117,6 +117,10 @@ test "every command refuses a negative blind zone" with scenarios {
 test "only verdict heeds the blind zone" with scenarios {
   with_example(() => {
     set_blind_zone("11")
+    verdict = run_command("verdict example").stdout
+    expect verdict.contains("in time       at least 80.0%     91.6%   71.7%    92.8%  undecided\n")
+    expect verdict.contains("\n\nExcused     Cities   People\nblind zone       1  780,000\n\n")
+
     expect run_command("report example") == CommandResult { stdout: expected_report }
     expect run_command("explain example Chilpancingo") == CommandResult { stdout: expected_explain }
     expect run_command("what-if example 4 5") == CommandResult { stdout: expected_what_if }

@@ -223,6 +223,25 @@ test "the report has just the model's doubts, in order" (seed: Int) {
   }
 }
 
+test "the verdict counts just the revisions that the report doubts" (seed: Int, targets: Targets) {
+  set_time_limit(120s)
+  for world in worlds(seed) {
+    review = world.review()
+
+    // A revision's label has a slash, and no town's name does.
+    count = checks(reports.report(review)).sum(lines => lines.count(line => line.has('/')))
+    expected = match count {
+      0 => ""
+      1 => "Check the report: 1 revision may be filed under the wrong earthquake."
+      else => "Check the report: {count} revisions may be filed under the wrong earthquake."
+    }
+
+    text = reports.verdict(Assessment(review, targets, [3]))
+    expect text.lines()[1] == expected
+    expect text.count("Check") == min(count, 1)
+  }
+}
+
 fn World.forecasting(self, quake: Quake?, town: Town) -> List<Sent> {
   @filed_under(quake).filter(sent => sent.forecasts.any(one => one.town == town))
 }

@@ -20,6 +20,7 @@
 14. Without `blind_zone_seconds`, nobody is excused, and there's no "Excused" table.
 15. The blind zone changes no outcome, no cause and no share of false alarms.
 16. A wider blind zone never makes a share in time worse.
+17. `verdict` counts exactly the revisions that the report doubts.
 
 ## Other rules
 - A warning is adequate if its forecast for the city reaches the alert threshold, and understates strong shaking by no more than the criteria allow.

@@ -18,6 +18,7 @@ pub data ThresholdRow { threshold: Intensity, judgment: Judgment, is_estimate: B
 
 pub data Assessment {
   network: Judgment,
+  doubtful_revisions: Int,  // These have a "Check" line in the report.
   totals: Counts,
   excused: Tally?,  // This is none if the criteria have no blind zone.
   cities: List<CityRow>,
@@ -60,6 +61,7 @@ pub fn Assessment.new(
   by_city = found.group_by(one => one.city)
   Assessment {
     network: Judgment(found, targets),
+    doubtful_revisions: review.events.sum(event => event.doubtful_entries().size),
     totals: Counts(found),
     excused: review.criteria.blind_zone.map(_ => tally_excused(found)),
     cities: review.cities.map((key, city) => CityRow(city, by_city.get(key) else [], targets)),

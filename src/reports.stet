@@ -268,7 +268,8 @@ fn totals_row(title: Str, actual: Tally, tried: Tally) -> List<Text> {
 // Returns the network's verdict, and then the counts behind it.
 pub fn verdict(assessment: Assessment) -> Text {
   var sections: List<Text> = [
-    line("Verdict: {assessment.network.verdict.name}"),
+    line("Verdict: {assessment.network.verdict.name}")
+      + filing_doubt(assessment.doubtful_revisions),
     score_table(assessment.network),
     outcome_table(assessment.totals),
     cause_table(assessment.totals),
@@ -280,6 +281,11 @@ pub fn verdict(assessment: Assessment) -> Text {
   sections.push(city_table(assessment.cities))
   if not assessment.thresholds.is_empty() { sections.push(threshold_table(assessment.thresholds)) }
   sections.join("\n")
+}
+
+fn filing_doubt(count: Int) -> Text {
+  if count == 0 { return "" }
+  line("Check the report: {count.with_noun("revision")} may be filed under the wrong earthquake.")
 }
 
 fn score_table(judgment: Judgment) -> Text {

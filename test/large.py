@@ -66,4 +66,9 @@ write("revisions", "alert,revision,issued,origin,latitude,longitude",
       (f"a,{r},{at(0, r / 1000)},{at(0, 0)},{16 + r % 2 * 9},-99" for r in range(200_000)))
 write("forecasts", "alert,revision,city,intensity", [])
 write("deliveries", "alert,revision,city,delivered", [])
-assert sum(line.endswith("follows its alert.") for line in run("report", ".")) == 100_000
+report = run("report", ".")
+assert sum(line.endswith("follows its alert.") for line in report) == 100_000
+
+# The others fit both of the first two earthquakes, once the second has begun.
+assert sum(line.endswith("its estimate fits e0 and e1.") for line in report) == 95_000
+assert run("verdict", ".")[1].startswith("Check the report: 195,000 revisions may be")

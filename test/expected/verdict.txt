@@ -1,4 +1,5 @@
 Verdict: failed
+Check the report: 1 revision may be filed under the wrong earthquake.
 
 Measure               Target  Recorded  Lowest  Highest  Verdict
 in time       at least 80.0%     85.7%   68.0%    87.6%  undecided

@@ -7,6 +7,13 @@ const expected_explain: Str = embed "../test/expected/explain.txt"
 const expected_what_if: Str = embed "../test/expected/what-if.txt"
 const expected_verdict: Str = embed "../test/expected/verdict.txt"
 
+const every_command = [
+  "report example",
+  "explain example Puebla",
+  "what-if example 4",
+  "verdict example",
+]
+
 fn with_example(scene: fn()) {
   scenarios.run(main, autostart: false, () => {
     for (name, bytes) in example { write_file("example/{name}", bytes) }
@@ -1439,6 +1446,81 @@ test "a verdict's doubts leave out unmatched revisions and cities" with scenario
 
       Threshold  In time  False alarms  Verdict
             5.5    31.5%          0.0%  failed
+      """)
+  })
+}
+
+test "ditto marks are refused, and don't swallow a row" with scenarios {
+  with_example(() => {
+    replace_rows(:cities, """
+      Acapulco,780000
+      Puebla,1692000
+      """)
+    replace_rows(:earthquakes, "san-marcos,2026-03-01T12:00:00Z,16.8,-99.6")
+    replace_rows(:revisions, "A,1,2026-03-01T12:00:06Z,2026-03-01T12:00:00Z,16.8,-99.6")
+    replace_rows(:forecasts, """
+      A,1,Acapulco,6
+      A,1,Puebla,6
+      """)
+    replace_rows(:shaking, """
+      san-marcos,Acapulco,6,2026-03-01T12:00:30Z
+      san-marcos,Puebla,6,2026-03-01T12:01:10Z
+      """)
+    write_file(
+      "example/deliveries.csv",
+      """
+        alert,revision,city,delivered,notes
+        A,1,Acapulco,2026-03-01T12:00:08Z,"
+        A,1,Puebla,2026-03-01T12:00:08Z,"
+
+        """,
+    )
+
+    for command in every_command {
+      expect run_command(command) == refused(
+        "deliveries.csv: a cell holds a line break, on line 2 (a stray quote may be the reason)"
+      )
+    }
+  })
+}
+
+test "quoted cells within one line are read" with scenarios {
+  with_example(() => {
+    replace_rows(:cities, """
+      Acapulco,780000
+      Puebla,1692000
+      """)
+    replace_rows(:earthquakes, "san-marcos,2026-03-01T12:00:00Z,16.8,-99.6")
+    replace_rows(:revisions, "A,1,2026-03-01T12:00:06Z,2026-03-01T12:00:00Z,16.8,-99.6")
+    replace_rows(:forecasts, """
+      A,1,Acapulco,6
+      A,1,Puebla,6
+      """)
+    replace_rows(:shaking, """
+      san-marcos,Acapulco,6,2026-03-01T12:00:30Z
+      san-marcos,Puebla,6,2026-03-01T12:01:10Z
+      """)
+    lines = [
+      "alert,revision,city,delivered,notes",
+      `A,1,Acapulco,2026-03-01T12:00:08Z,"radio, and the 5"" horn"`,
+      `A,1,Puebla,2026-03-01T12:00:08Z,""""`,
+    ]
+    write_file("example/deliveries.csv", lines.join("\r\n") + "\r\n")
+
+    expect run_command("report example") == printed("""
+      Earthquake san-marcos, 2026-03-01T12:00:00Z
+
+      City         People  Shaking  Outcome  Warning  Lead  Detection  Delivery  Cause
+      Acapulco    780,000        6  timely   A/1      22 s        6 s       2 s  -
+      Puebla    1,692,000        6  timely   A/1      62 s        6 s       2 s  -
+
+      Outcome      Cities     People
+      timely            2  2,472,000
+      late              0          0
+      missed            0          0
+      unnecessary       0          0
+      quiet             0          0
+      unverified        0          0
       """)
   })
 }

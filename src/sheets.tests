@@ -1,4 +1,5 @@
-import ./helpers { doublet, notice, send, shook }
+import random
+import ./helpers { at, coast, doublet, notice, send, shook }
 
 fn refusal(sheet: Sheet, text: Str) -> Text {
   var records = doublet()
@@ -137,4 +138,76 @@ test "a refusal says where and why" {
     == "has an onset but no intensity, on line 2"
   expect refusal(:shaking, "{start},6,2026-03-01T12:00:30")
     == "onset: must be a date and time, such as 2026-01-02T03:04:05Z, on line 2"
+}
+
+// Notes as a person or an export might write them. The first six are valid, and on one line.
+const notes = [
+  "",
+  "radio",
+  `""`,
+  `""""`,
+  `"radio, and the 5"" horn"`,
+  "\"a\u{2028}b\"",
+  `"`,
+  `"radio`,
+  `horn"`,
+  "\"two\nlines\"",
+  "\"two\r\nlines\"",
+  "\"two\rlines\"",
+]
+
+// Returns a sheet with a header and three rows, each of which adds one fact to `start()`.
+fn plain_lines(sheet: Sheet) -> List<Text> {
+  noon = "2026-03-01T12:00:05Z"
+  rows = ["Acapulco", "Puebla", "Toluca"].map(city => match sheet {
+    :cities => "New {city},1"
+    :earthquakes => "{city},{noon},0,0"
+    :revisions => "{city},1,{noon},{noon},0,0"
+    :forecasts => "B,1,{city},5"
+    :deliveries => "A,1,{city},{noon}"
+    :shaking => "first,{city},6,{noon}"
+  })
+
+  [sheet.columns().join(",")] + rows
+}
+
+fn start() -> Records {
+  var records = doublet()
+  for alert in ["A", "B"] {
+    records.add_revision(
+      RevisionId { alert, number: 1 },
+      Estimate { issued: at(5s), source: coast(0s) },
+    )
+  }
+
+  for city in ["Acapulco", "Puebla", "Toluca"] {
+    records.add_forecast(RevisionId { alert: "A", number: 1 }, city, 5)
+  }
+
+  records
+}
+
+test "whatever the notes, a sheet is refused or every row of it is read" (sheet: Sheet, seed: Int) {
+  var rng = random.new(seed), expected = start()
+  lines = plain_lines(sheet)
+  add(edit expected, sheet, lines.join("\n"))
+
+  for _ in 0..100 {
+    picks = lines.map(_ => rng.below(notes.size))
+    column = rng.below(sheet.columns().size + 1)
+    noted = List.filled_by(lines.size, index => {
+      var cells = lines[index].split(',').map(cell => "{cell}")
+      cells.insert(column, notes[picks[index]])
+      cells.join(",")
+    })
+
+    var records = start()
+    first_bad = picks.find_where(pick => pick >= 6)
+    add(edit records, sheet, noted.join(["\n", "\r\n"][rng.below(2)])) catch e {
+      expect first_bad is some(index) and "{e}".contains("on line {index + 1}")
+      continue
+    }
+
+    expect records == expected and first_bad is none
+  }
 }

@@ -21,6 +21,7 @@
 15. The blind zone changes no outcome, no cause and no share of false alarms.
 16. A wider blind zone never makes a share in time worse.
 17. `verdict` counts exactly the revisions that the report doubts.
+18. Every row of an accepted file is read.
 
 ## Other rules
 - A warning is adequate if its forecast for the city reaches the alert threshold, and understates strong shaking by no more than the criteria allow.
@@ -54,4 +55,5 @@
 - A row with an empty intensity or delivery time still needs its city, and its earthquake or revision, to be listed.
 - City names ignore case and Unicode form, but not accents, invisible characters or the spacing between words, so two such spellings in cities.csv are two cities. Ids of alerts and earthquakes are exact.
 - Every CSV file is UTF-8 and needs its header. Extra columns are ignored, but a repeated heading or an unknown criterion is refused. So is a link to a file outside the folder.
+- A line break in a cell is a CR or an LF. Unicode's other line separators end no row, and are allowed. A line break is reported ahead of any bad value in the same file.
 - An intensity has at most nine decimal places, and a city at most 4,294,967,295 people. Times are cut to the microsecond.

@@ -48,6 +48,15 @@ pub MissingColumn is Shown {
   fn text(self) -> Text { "the header has no column {@name}" }
 }
 
+// `line` is where the cell's row begins.
+pub data LineBreak { line: Int }
+
+pub LineBreak is Shown {
+  fn text(self) -> Text {
+    "a cell holds a line break, on line {@line} (a stray quote may be the reason)"
+  }
+}
+
 fn Sheet.columns(self) -> List<Text> {
   match self {
     :cities => csv.column_names<CityRow>()
@@ -59,8 +68,27 @@ fn Sheet.columns(self) -> List<Text> {
   }
 }
 
-// If this fails, the rows above the bad one have been added.
+// Two stray quotes make one cell of all that's between them, which would hide those rows.
+fn refuse_line_breaks(text: Str) {
+  if not text.has('"') { return }
+
+  // Without names, the reader gives the header too, and rows of any length.
+  var reader = csv.reader(text, ',')
+  loop {
+    // A stray quote can also make its row invalid, so look at what was read even then. Invalid CSV
+    // is refused when the rows are added.
+    has_row = reader.next() catch _ { false }
+    if reader.row.any(cell => cell.has('\n') or cell.has('\r')) {
+      fail LineBreak { line: reader.line }
+    }
+
+    if not has_row { return }
+  }
+}
+
+// If this fails, rows above the bad one may have been added.
 pub fn add(edit records: Records, sheet: Sheet, text: Str) {
+  refuse_line_breaks(text)
   var reader = csv.named_reader(text, ',')
 
   // Without this, an export that came out empty would read as if no warning had been delivered.

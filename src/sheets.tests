@@ -211,3 +211,20 @@ test "whatever the notes, a sheet is refused or every row of it is read" (sheet:
     expect records == expected and first_bad is none
   }
 }
+
+test "a line break is refused where its row begins, even if that row is invalid too" {
+  (text, line) = each(
+    ("city,population\n\nLeón,1\n\"San\nLuis\",2", 4),
+    ("\n\ncity,\"population\nLeón,1\"", 3),
+    ("city,population,\"\nLeón,1,\"radio\"", 1),
+    ("city,population,note\nLeón,1,\"\nTepic,2,\"radio\"", 2),
+    ("city,population\nLeón,1,\"\nTepic,2,\"", 2),
+  )
+  expect refusal(:cities, text)
+    == "a cell holds a line break, on line {line} (a stray quote may be the reason)"
+}
+
+test "a quote that's never closed is refused as that" {
+  expect refusal(:cities, "city,population,note\nLeón,1,\"\nTepic,2,\n")
+    == "a quote isn't closed, on line 2"
+}

@@ -1524,3 +1524,63 @@ test "quoted cells within one line are read" with scenarios {
       """)
   })
 }
+
+test "a city that's listed again with a no-break space is a repeat" with scenarios {
+  with_example(() => {
+    replace_rows(:cities, """
+      Acapulco,780000
+      Ciudad de México,9210000
+      Ciudad\u{a0}de México,9210000
+      """)
+    replace_rows(:earthquakes, "san-marcos,2026-03-01T12:00:00Z,16.8,-99.6")
+    replace_rows(:revisions, "A,1,2026-03-01T12:00:06Z,2026-03-01T12:00:00Z,16.8,-99.6")
+    replace_rows(:forecasts, """
+      A,1,Acapulco,6
+      A,1,Ciudad de México,6
+      """)
+    replace_rows(:deliveries, """
+      A,1,Acapulco,2026-03-01T12:00:08Z
+      A,1,Ciudad de México,2026-03-01T12:00:08Z
+      """)
+    replace_rows(:shaking, """
+      san-marcos,Acapulco,6,2026-03-01T12:00:30Z
+      san-marcos,Ciudad\u{a0}de México,6,2026-03-01T12:01:10Z
+      """)
+
+    expect run_command("report example")
+      == refused("cities.csv: this city is already listed, on line 4")
+  })
+}
+
+test "a city is found whatever its spacing and invisible characters" with scenarios {
+  with_example(() => {
+    replace_rows(:cities, """
+      Acapulco,780000
+      Ciudad de México,9210000
+      """)
+    replace_rows(:earthquakes, "san-marcos,2026-03-01T12:00:00Z,16.8,-99.6")
+    replace_rows(:revisions, "A,1,2026-03-01T12:00:06Z,2026-03-01T12:00:00Z,16.8,-99.6")
+    replace_rows(:forecasts, """
+      A,1,Acapulco,6
+      A,1,Ciudad  de México,6
+      """)
+    replace_rows(:deliveries, """
+      A,1,Acapulco,2026-03-01T12:00:08Z
+      A,1,Ciudad\u{a0}de Mé\u{ad}xico,2026-03-01T12:00:08Z
+      """)
+    replace_rows(:shaking, """
+      san-marcos,Acapulco,6,2026-03-01T12:00:30Z
+      san-marcos,Ciudad \u{200b} de México\u{200b},6,2026-03-01T12:01:10Z
+      """)
+
+    expect run_command("explain example 'ciudad   de méxico'") == printed("""
+      Ciudad de México, with times counted from each earthquake's origin
+
+      Earthquake san-marcos, 2026-03-01T12:00:00Z
+      Outcome: timely. Shaking reached 6, with its onset at 70 s.
+
+      Revision  Forecast  Error  Issued  Arrived  Lead  Taken alone  Cause
+      A/1              6      0     6 s      8 s  62 s  timely       -
+      """)
+  })
+}

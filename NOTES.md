@@ -22,6 +22,7 @@
 16. A wider blind zone never makes a share in time worse.
 17. `verdict` counts exactly the revisions that the report doubts.
 18. Every row of an accepted file is read.
+19. Spacing or invisible characters never make one city two.
 
 ## Other rules
 - A warning is adequate if its forecast for the city reaches the alert threshold, and understates strong shaking by no more than the criteria allow.
@@ -53,7 +54,7 @@
 - Several rows of shaking for a city give their highest intensity, and the earliest onset of those that shook strongly. A weaker row's onset is ignored. Several deliveries of a revision give the earliest. Any other repeated row is refused.
 - A row of shaking with an empty intensity is no data.
 - A row with an empty intensity or delivery time still needs its city, and its earthquake or revision, to be listed.
-- City names ignore case and Unicode form, but not accents, invisible characters or the spacing between words, so two such spellings in cities.csv are two cities. Ids of alerts and earthquakes are exact.
+- An invisible character isn't a space, so two words with only one of those between them are one word. A blank name for `explain` is refused as a city that isn't listed.
 - Every CSV file is UTF-8 and needs its header. Extra columns are ignored, but a repeated heading or an unknown criterion is refused. So is a link to a file outside the folder.
 - A line break in a cell is a CR or an LF. Unicode's other line separators end no row, and are allowed. A line break is reported ahead of any bad value in the same file.
 - An intensity has at most nine decimal places, and a city at most 4,294,967,295 people. Times are cut to the microsecond.

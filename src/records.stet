@@ -5,10 +5,19 @@ import ./criteria { Criteria, Intensity }
 import ./grading { Notice, Shaking }
 import ./matching { Estimate, Source }
 
-// A city's name, without the differences of case and Unicode form that would count it twice.
+// A city's name, without the differences of case, Unicode form, spacing and invisible characters
+// that would count it twice.
 pub type CityKey = distinct Text
 
-pub fn city_key(name: Str) -> CityKey { CityKey(unicode.name_key(name)) }
+pub fn city_key(name: Str) -> CityKey {
+  // An invisible character goes first, since it could split a run of spaces, or an accented letter.
+  visible = unicode.split_where(name, unicode.is_default_ignorable).join("")
+  CityKey(unicode.name_key(unicode.words(visible).join(" ")))
+}
+
+pub fn is_blank_city(name: Str) -> Bool {
+  name.chars.all(char => char.is_space() or unicode.is_default_ignorable(char))
+}
 
 pub data City { name: Text, population: u32 }
 pub data Earthquake { id: Text, source: Source, stations: Map<CityKey, List<Shaking>> = Map() }
@@ -84,6 +93,7 @@ spec fn Records.notice(self, id: RevisionId, city: CityKey) -> Notice? {
 }
 
 pub table Problem         | message: Str {
+  blank_city              | "this city's name is blank"
   repeated_city           | "this city is already listed"
   repeated_earthquake     | "this earthquake is already listed"
   repeated_revision       | "this revision is already listed"
@@ -109,11 +119,12 @@ pub fn Earthquake.lacks_onset(self, city: CityKey, criteria: Criteria) -> Bool {
 pub fn Records.new() -> Records { Records {} }
 
 pub fn Records.add_city(edit self, name: Str, population: u32) {
-  claim fails == (old @cities).has(city_key(name))
+  claim fails == (is_blank_city(name) or (old @cities).has(city_key(name)))
   claim if succeeds {
     @cities.values() == (old @cities).values() + [City { name, population }]
   }
 
+  if is_blank_city(name) { fail Problem.blank_city }
   key = city_key(name)
   if @cities.has(key) { fail Problem.repeated_city }
   @cities[key] = City { name, population }

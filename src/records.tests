@@ -118,6 +118,6 @@ test "no one space or invisible character makes another city" {
 
 test "a name with nothing to see is never listed" (seed: Int) {
   var rng = random.new(seed), records = sample()
-  expect records.add_city(respelled("", edit rng), 1) fails _
+  expect records.add_city(respelled("", edit rng), 1) fails :blank_city
   expect records == sample()
 }

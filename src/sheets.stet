@@ -4,24 +4,25 @@ import unicode
 import ./criteria { Intensity }
 import ./grading { Shaking }
 import ./matching { Estimate, Latitude, Longitude, Source }
-import ./records { Problem, Records, RevisionId }
+import ./records { Problem, Records, RevisionId, is_blank_city }
 
 // These are in the order that they have to be added, since each refers to those above it.
 pub type Sheet = cities | earthquakes | revisions | forecasts | deliveries | shaking
 
-type Name = Text where not unicode.trim(it).is_empty(), "can't be blank"
+type Id = Text where not unicode.trim(it).is_empty(), "can't be blank"
+type CityName = Text where not is_blank_city(it), "can't be blank"
 
-data CityRow is csv.Csv { city: Name, population: u32 }
+data CityRow is csv.Csv { city: CityName, population: u32 }
 
 data EarthquakeRow is csv.Csv {
-  earthquake: Name,
+  earthquake: Id,
   origin: Moment,
   latitude: Latitude,
   longitude: Longitude,
 }
 
 data RevisionRow is csv.Csv {
-  alert: Name,
+  alert: Id,
   revision: Int,
   issued: Moment,
   origin: Moment,
@@ -29,10 +30,10 @@ data RevisionRow is csv.Csv {
   longitude: Longitude,
 }
 
-data ForecastRow is csv.Csv { alert: Name, revision: Int, city: Name, intensity: Intensity }
-data DeliveryRow is csv.Csv { alert: Name, revision: Int, city: Name, delivered: Moment? }
+data ForecastRow is csv.Csv { alert: Id, revision: Int, city: CityName, intensity: Intensity }
+data DeliveryRow is csv.Csv { alert: Id, revision: Int, city: CityName, delivered: Moment? }
 
-data ShakingRow is csv.Csv { earthquake: Name, city: Name, intensity: Intensity?, onset: Moment? }
+data ShakingRow is csv.Csv { earthquake: Id, city: CityName, intensity: Intensity?, onset: Moment? }
   where intensity is not none or onset is none, "has an onset but no intensity"
 
 // A row that's well formed, but contradicts the rest of the records.

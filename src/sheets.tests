@@ -228,3 +228,21 @@ test "a quote that's never closed is refused as that" {
   expect refusal(:cities, "city,population,note\nLeón,1,\"\nTepic,2,\n")
     == "a quote isn't closed, on line 2"
 }
+
+test "a city with nothing to see is blank, in every sheet" {
+  blank = " \u{200b}\u{a0}\u{ad}"
+  (sheet, row) = each(
+    (Sheet.cities, "{blank},1"),
+    (Sheet.forecasts, "A,1,{blank},5"),
+    (Sheet.deliveries, "A,1,{blank},"),
+    (Sheet.shaking, "first,{blank},,"),
+  )
+  expect refusal(sheet, "{sheet.columns().join(",")}\n{row}") == "city: can't be blank, on line 2"
+}
+
+test "an invisible character counts in an id" {
+  expect refusal(:shaking, "earthquake,city,intensity,onset\nfirst\u{200b},Puebla,6,")
+    == "this earthquake isn't listed, on line 2"
+  expect refusal(:forecasts, "alert,revision,city,intensity\n\u{200b},1,Toluca,4")
+    == "this revision isn't listed, on line 2"
+}

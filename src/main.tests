@@ -1584,3 +1584,73 @@ test "a city is found whatever its spacing and invisible characters" with scenar
       """)
   })
 }
+
+test "an empty export has nothing to judge, and the other commands still print" with scenarios {
+  with_example(() => {
+    replace_rows(:cities, """
+      Acapulco,780000
+      Puebla,1692000
+      """)
+    replace_rows(:earthquakes, "")
+    replace_rows(:revisions, "")
+    replace_rows(:forecasts, "")
+    replace_rows(:deliveries, "")
+    replace_rows(:shaking, "")
+
+    for command in ["verdict example", "verdict example 4 5"] {
+      expect run_command(command)
+        == refused("nothing to judge: no city has an earthquake or an unmatched warning")
+    }
+
+    expect run_command("report example") == printed("No earthquakes are listed.")
+    expect run_command("explain example Puebla")
+      == printed("Puebla, with times counted from each earthquake's origin")
+    expect run_command("what-if example 4").stdout.contains("No outcome changes.")
+  })
+}
+
+test "an archive in which every city is quiet is met" with scenarios {
+  with_example(() => {
+    replace_rows(:cities, """
+      Acapulco,780000
+      Puebla,1692000
+      """)
+    replace_rows(:earthquakes, "san-marcos,2026-03-01T12:00:00Z,16.8,-99.6")
+    replace_rows(:revisions, "")
+    replace_rows(:forecasts, "")
+    replace_rows(:deliveries, "")
+    replace_rows(:shaking, """
+      san-marcos,Acapulco,3,
+      san-marcos,Puebla,2,
+      """)
+
+    expect run_command("verdict example") == printed("""
+      Verdict: met
+
+      Measure               Target  Recorded  Lowest  Highest  Verdict
+      in time       at least 80.0%         -       -        -  met
+      false alarms   at most 10.0%         -       -        -  met
+
+      All earthquakes   Cities     People
+      timely                 0          0
+      late                   0          0
+      missed                 0          0
+      unnecessary            0          0
+      quiet                  2  2,472,000
+      unverified             0          0
+      unmatched alerts       0          0
+
+      Cause                             Cities  People
+      no forecast                            0       0
+      underestimated                         0       0
+      slow detection                         0       0
+      slow delivery                          0       0
+      not delivered                          0       0
+      slow detection and not delivered       0       0
+
+      City      Timely  Late  Missed  Unnecessary  Quiet  Unverified  Unmatched  In time  False alarms  Verdict
+      Acapulco       0     0       0            0      1           0          0        -             -  met
+      Puebla         0     0       0            0      1           0          0        -             -  met
+      """)
+  })
+}

@@ -32,6 +32,10 @@ pub fn Assessment.new(
 ) -> Assessment {
   claim result.network == Judgment(findings.recorded(review), targets)
 
+  // No verdict is given on no evidence.
+  claim result.totals.unmatched.cities > 0
+    or any outcome: Outcome { result.totals.by_outcome[outcome].cities > 0 }
+
   // The totals are the sums of the cards'.
   claim every outcome: Outcome {
     result.totals.by_outcome[outcome].cities

@@ -23,6 +23,7 @@
 17. `verdict` counts exactly the revisions that the report doubts.
 18. Every row of an accepted file is read.
 19. Spacing or invisible characters never make one city two.
+20. No verdict is given when its totals count no city.
 
 ## Other rules
 - A warning is adequate if its forecast for the city reaches the alert threshold, and understates strong shaking by no more than the criteria allow.
@@ -51,6 +52,7 @@
 - A `blind_zone_seconds` of `null` is missing, as any optional criterion's is.
 - `verdict` marks every threshold below the real one as estimated, even if no delivery was assumed. A threshold that's given twice gets two rows.
 - A target is read as `max_underestimate` is, so it may be in quotes or end in zeros, and `null` is missing. If both are missing, `verdict` names both.
+- A city of no people, or one that only an unmatched alert warned, is something to judge. One that only a lower threshold would have warned isn't. A missing target is reported first.
 - Several rows of shaking for a city give their highest intensity, and the earliest onset of those that shook strongly. A weaker row's onset is ignored. Several deliveries of a revision give the earliest. Any other repeated row is refused.
 - A row of shaking with an empty intensity is no data.
 - A row with an empty intensity or delivery time still needs its city, and its earthquake or revision, to be listed.

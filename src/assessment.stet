@@ -25,43 +25,59 @@ pub data Assessment {
   thresholds: List<ThresholdRow>,
 }
 
+// The totals would count no city, so every target would be met on no evidence.
+pub data NothingToJudge {}
+
 pub fn Assessment.new(
   review: Review,
   targets: Targets,
   thresholds: [Intensity] = [],
 ) -> Assessment {
-  claim result.network == Judgment(findings.recorded(review), targets)
-
-  // No verdict is given on no evidence.
-  claim result.totals.unmatched.cities > 0
-    or any outcome: Outcome { result.totals.by_outcome[outcome].cities > 0 }
-
-  // The totals are the sums of the cards'.
-  claim every outcome: Outcome {
-    result.totals.by_outcome[outcome].cities
-        == review.events.sum(event => card.cities_graded(Card(review, event).grades, outcome))
-      and result.totals.by_outcome[outcome].people
-        == review.events.sum(event => card.people_graded(Card(review, event).grades, outcome))
+  claim fails == findings.recorded(review).is_empty()
+  claim if succeeds {
+    result.network == Judgment(findings.recorded(review), targets)
   }
 
-  claim result.totals.do_causes_add_up()
+  // No verdict is given on no evidence.
+  claim if succeeds {
+    result.totals.unmatched.cities > 0
+      or any outcome: Outcome { result.totals.by_outcome[outcome].cities > 0 }
+  }
 
-  claim (result.excused is none) == (review.criteria.blind_zone is none)
-  claim if result.excused is some(excused) {
+  // The totals are the sums of the cards'.
+  claim if succeeds {
+    every outcome: Outcome {
+      result.totals.by_outcome[outcome].cities
+          == review.events.sum(event => card.cities_graded(Card(review, event).grades, outcome))
+        and result.totals.by_outcome[outcome].people
+          == review.events.sum(event => card.people_graded(Card(review, event).grades, outcome))
+    }
+  }
+
+  claim if succeeds { result.totals.do_causes_add_up() }
+
+  claim if succeeds {
+    (result.excused is none) == (review.criteria.blind_zone is none)
+  }
+
+  claim if succeeds and result.excused is some(excused) {
     excused.cities == findings.recorded(review).count(one => one.excuse is :excused)
       and excused.people
         == shares.people_where(findings.recorded(review), one => one.excuse is :excused)
   }
 
   // The real threshold's row repeats the network's shares and verdicts.
-  claim result.thresholds.map(row => row.threshold) == thresholds
-  claim every row in result.thresholds {
-    if row.threshold == review.criteria.alert_threshold {
-      row.judgment == result.network and not row.is_estimate
+  claim if succeeds { result.thresholds.map(row => row.threshold) == thresholds }
+  claim if succeeds {
+    every row in result.thresholds {
+      if row.threshold == review.criteria.alert_threshold {
+        row.judgment == result.network and not row.is_estimate
+      }
     }
   }
 
   found = findings.recorded(review)
+  if found.is_empty() { fail NothingToJudge {} }
   by_city = found.group_by(one => one.city)
   Assessment {
     network: Judgment(found, targets),
@@ -98,6 +114,7 @@ fn ThresholdRow.new(review: Review, threshold: Intensity, targets: Targets) -> T
 
 fn Counts.new(found: [Finding]) -> Counts {
   claim result.has_outcomes_of(found)
+  claim result.unmatched.cities == found.count(one => one.is_unmatched)
   claim if every one in found { one.has_cause_if_due() } { result.do_causes_add_up() }
 
   var counts = Counts {
@@ -108,6 +125,7 @@ fn Counts.new(found: [Finding]) -> Counts {
 
   for at, finding in found {
     invariant counts.has_outcomes_of(found[..at])
+    invariant counts.unmatched.cities == found[..at].count(one => one.is_unmatched)
     invariant if every one in found { one.has_cause_if_due() } { counts.do_causes_add_up() }
 
     if finding.is_unmatched {

@@ -1,7 +1,7 @@
 import random
 import ./card { Card }
-import ./criteria { Criteria, Percent }
-import ./helpers { doublet, notice, send, shook, usual }
+import ./criteria { Criteria, Level, Percent }
+import ./helpers { coast, doublet, notice, send, shook, usual }
 import ./judgment { Score, Verdict }
 import ./records { Records }
 import ./trial { Trial }
@@ -9,12 +9,29 @@ import ./worlds { Quake, Rules, Second, Station, Town, World, strong, worlds }
 
 const strictest = Targets { min_timely: 100, max_false_alarms: 0 }
 
-test "with no earthquakes, every listed city still has a row, and nothing has failed" {
+test "with no earthquakes, only an unmatched warning that arrived is something to judge" {
+  forecast = each(Level(3), 4)
+  delivered = each(some(6s), none)
   var records = Records.new()
-  records.add_city("Puebla", 20)
-  assessment = Assessment(Review(records, usual), strictest)
-  expect assessment.network.verdict == :met
-  expect assessment.cities.map(row => row.judgment.verdict) == [Verdict.met]
+  records.add_city("Puebla", each(u32(0), 20))
+  records.add_city("Toluca", 3)
+  expect Assessment(Review(records, usual), strictest) fails NothingToJudge {}
+
+  // The real threshold is 4, and trying 3 makes no difference.
+  send(edit records, "A", 0s, "Puebla", notice(1, 5s, forecast, delivered))
+  review = Review(records, usual)
+  if forecast == 4 and delivered is not none {
+    expect Assessment(review, strictest, [3]).cities.map(row => row.judgment.verdict)
+      == [Verdict.undecided, :met]
+  } else {
+    expect Assessment(review, strictest, [3]) fails NothingToJudge {}
+  }
+}
+
+test "with no cities, there's nothing to judge" {
+  var records = Records.new()
+  records.add_earthquake("E", coast(0s))
+  expect Assessment(Review(records, usual), strictest) fails NothingToJudge {}
 }
 
 test "a network with no data at all is neither passed nor failed" {

@@ -63,7 +63,13 @@ fn run(command: Command) -> Text {
         fail BadInput { message: "criteria.json: verdict needs {e.names.join(" and ")}" }
       }
 
-      reports.verdict(Assessment(review, targets, thresholds))
+      assessment = Assessment(review, targets, thresholds) catch _ {
+        fail BadInput {
+          message: "nothing to judge: no city has an earthquake or an unmatched warning",
+        }
+      }
+
+      reports.verdict(assessment)
     }
   }
 }

@@ -49,3 +49,38 @@ assert "unverified 890,000 890,000,000" in verdict
 assert run("report", ".").count("timely      a") == 10_000
 assert run("explain", ".", "a").count("Outcome: timely.") == 10_000
 assert run("what-if", ".", "7").count("timely  missed") == 10_000
+
+
+def cpu_seconds(command):
+    before = os.times().children_user
+    run(*command)
+    return os.times().children_user - before
+
+
+# However revisions are filed, a catalog's length adds to their time, and doesn't multiply it.
+# These come from all over the catalog, 50,000 of each kind.
+spread = range(0, 300_000, 6)
+revisions = [
+    *(f"fits{q},0,{at(q, 6)},{at(q, 0)},16,-99" for q in spread),
+    *(f"fits{q},1,{at(q, 7)},{at(q, 0)},25,-99" for q in spread),  # This has to follow.
+    *(f"unmatched{q},0,{at(q, 506)},{at(q, 500)},16,-99" for q in spread),
+    *(f"endless,{q},{at(q, 6)},{at(q, 0)},16,-99" for q in spread),
+]
+write("forecasts", "alert,revision,city,intensity", [])
+write("deliveries", "alert,revision,city,delivered", [])
+write("shaking", "earthquake,city,intensity,onset", [])
+
+
+def time_commands(quakes, revisions):
+    write_catalog(quakes)
+    write_revisions(revisions)
+    commands = [("verdict", "."), ("report", "."), ("explain", ".", "a"), ("what-if", ".", "4")]
+    return {command: cpu_seconds(command) for command in commands}
+
+
+latest_first = range(300_000)[::-1]
+catalog_alone = time_commands(latest_first, [])
+revisions_alone = time_commands([0], revisions)
+for command, together in time_commands(latest_first, revisions).items():
+    apart = catalog_alone[command] + revisions_alone[command]
+    assert together < 2 * apart + 2, f"{command} took {together:.1f} s, and {apart:.1f} s apart"

@@ -1,7 +1,7 @@
 // Decides which earthquake each revision of an alert was about.
-part following
+part catalog, following
 
-import ./criteria { Criteria }
+import ./criteria { Criteria, Window }
 
 pub type Latitude = F64 where -90.0 <= it <= 90.0, "must be from -90 to 90"
 pub type Longitude = F64 where -180.0 <= it <= 180.0, "must be from -180 to 180"
@@ -52,27 +52,28 @@ fn Estimate.misfit(self, earthquake: Source, criteria: Criteria) -> F64 {
     + distance_km(@source, earthquake) / criteria.match_km
 }
 
-fn Estimate.candidates(self, catalog: [Source], criteria: Criteria) -> List<Size> {
-  claim every index in result { index < catalog.size and catalog[index].origin <= @issued }
-  claim every index, earthquake in catalog { result.has(index) == @fits(earthquake, criteria) }
-
-  var found = List<Size>()
-  for index, earthquake in catalog {
-    if @fits(earthquake, criteria) { found.push(index) }
+fn Estimate.candidates(self, catalog: Catalog, criteria: Criteria) -> List<Size> {
+  claim every index in result {
+    index < catalog.sources.size and catalog.sources[index].origin <= @issued
   }
 
-  found
+  claim every index, earthquake in catalog.sources {
+    result.has(index) == @fits(earthquake, criteria)
+  }
+
+  catalog.near(@source.origin, criteria.match_window)
+    .filter(index => @fits(catalog.sources[index], criteria))
 }
 
-fn Estimate.best_fit(self, catalog: [Source], criteria: Criteria) -> Size? {
+fn Estimate.best_fit(self, catalog: Catalog, criteria: Criteria) -> Size? {
   claim if result is some(index) {
-    index < catalog.size and @fits(catalog[index], criteria)
+    index < catalog.sources.size and @fits(catalog.sources[index], criteria)
   } else {
-    every earthquake in catalog { not @fits(earthquake, criteria) }
+    every earthquake in catalog.sources { not @fits(earthquake, criteria) }
   }
 
   @candidates(catalog, criteria)
-    .min_by(index => (@misfit(catalog[index], criteria), catalog[index].origin))
+    .min_by(index => (@misfit(catalog.sources[index], criteria), catalog.sources[index].origin))
 }
 
 // Leaves a revision that fits nothing unmatched. `subject` is the earthquake that the alert as a
@@ -80,15 +81,15 @@ fn Estimate.best_fit(self, catalog: [Source], criteria: Criteria) -> Size? {
 fn match_revision(
   revision: Estimate,
   subject: Size?,
-  catalog: [Source],
+  catalog: Catalog,
   criteria: Criteria,
 ) -> Match {
   claim if result.earthquake is some(index) {
-    index < catalog.size and catalog[index].origin <= revision.issued
+    index < catalog.sources.size and catalog.sources[index].origin <= revision.issued
   }
 
-  claim if any earthquake in catalog { revision.fits(earthquake, criteria) } {
-    result.earthquake is some(index) and revision.fits(catalog[index], criteria)
+  claim if any earthquake in catalog.sources { revision.fits(earthquake, criteria) } {
+    result.earthquake is some(index) and revision.fits(catalog.sources[index], criteria)
   } else {
     result.earthquake is none
   }
@@ -107,36 +108,36 @@ fn match_revision(
 // So the last revision that fits anything decides for the whole alert, and an earlier one only goes
 // its own way if it fits another earthquake and not that one, as when an alert for a foreshock is
 // revised to describe the main shock. One that fits nothing follows the nearest in time that fits.
-pub fn match_alert(revisions: [Estimate], catalog: [Source], criteria: Criteria) -> List<Match> {
+pub fn match_alert(revisions: [Estimate], catalog: Catalog, criteria: Criteria) -> List<Match> {
   claim result.size == revisions.size
   claim every at, found in result {
     if found.earthquake is some(index) {
-      index < catalog.size and catalog[index].origin <= revisions[at].issued
+      index < catalog.sources.size and catalog.sources[index].origin <= revisions[at].issued
     }
   }
 
   // A revision that fits any earthquake is matched, and to one that it fits.
   claim every at, revision in revisions {
-    if any earthquake in catalog { revision.fits(earthquake, criteria) } {
-      result[at].earthquake is some(index) and revision.fits(catalog[index], criteria)
+    if any earthquake in catalog.sources { revision.fits(earthquake, criteria) } {
+      result[at].earthquake is some(index) and revision.fits(catalog.sources[index], criteria)
     }
   }
 
   // An alert gets no credit for an earthquake that none of its revisions fits.
   claim every found in result {
     if found.earthquake is some(index) {
-      any revision in revisions { revision.fits(catalog[index], criteria) }
+      any revision in revisions { revision.fits(catalog.sources[index], criteria) }
     }
   }
 
   // One that fits none goes with the nearest that it may follow, and is unmatched if there's none.
   claim every at, revision in revisions {
-    if every earthquake in catalog { not revision.fits(earthquake, criteria) } {
-      follows_the_nearest(at, revisions, result, catalog, criteria)
+    if every earthquake in catalog.sources { not revision.fits(earthquake, criteria) } {
+      follows_the_nearest(at, revisions, result, catalog.sources, criteria)
     }
   }
 
   subject = revisions.filter_map(revision => revision.best_fit(catalog, criteria)).last()
   own = revisions.map(revision => match_revision(revision, subject, catalog, criteria))
-  with_followers(own, revisions, catalog, criteria)
+  with_followers(own, revisions, catalog.sources, criteria)
 }

@@ -10,7 +10,7 @@ fn estimate(issued: Duration, origin: Duration, longitude: Longitude) -> Estimat
 }
 
 fn matched(revisions: [Estimate], catalog: [Source]) -> List<Size?> {
-  match_alert(revisions, catalog, usual).map(found => found.earthquake)
+  match_alert(revisions, Catalog(catalog), usual).map(found => found.earthquake)
 }
 
 test "distances" {
@@ -31,10 +31,22 @@ test "an estimate has to be close in both time and place" {
 
 test "two earthquakes seconds apart each get their own alert" {
   catalog = [source(0s, 0.0), source(8s, 0.2)]
-  expect match_alert([estimate(10s, 1s, 0.1)], catalog, usual)
+  expect match_alert([estimate(10s, 1s, 0.1)], Catalog(catalog), usual)
     == [Match { earthquake: 0, candidates: [0, 1] }]
   expect matched([estimate(14s, 7s, 0.1)], catalog) == [1]
   expect matched([estimate(14s, 4s, 0.19)], catalog) == [1]
+}
+
+test "a revision's candidates are all that it fits, in the catalog's own order" (
+  origins: List<Step>,
+  guess: Step,
+) {
+  catalog = origins.map(origin => source(origin * 1s, 0.0))
+  revision = estimate(1m, guess * 1s, 0.0)
+  expected = List
+    .filled_by(origins.size, index => Size(index))
+    .filter(index => (origins[index] - guess).abs() <= 15)
+  expect match_alert([revision], Catalog(catalog), usual)[0].candidates == expected
 }
 
 test "each error counts as a share of its own limit" {
@@ -42,7 +54,8 @@ test "each error counts as a share of its own limit" {
   catalog = [source(0s, 0.0), source(6s, 0.5)]
   (match_window, match_km, best) = each((15s, 100.0, 0), (15s, 200.0, 1), (10s, 100.0, 1))
   criteria = Criteria { ..usual, match_window, match_km }
-  expect match_alert([estimate(10s, 6s, 0.0)], catalog, criteria)[0].earthquake == Size(best)
+  expect match_alert([estimate(10s, 6s, 0.0)], Catalog(catalog), criteria)[0].earthquake
+    == Size(best)
 }
 
 test "a tie goes to the earlier earthquake, whatever the catalog's order" {

@@ -30,7 +30,7 @@ fn place_revisions(
       == if records.revisions.has(id) { 1 } else { 0 }
   }
 
-  catalog = earthquakes.map(earthquake => earthquake.source)
+  catalog = Catalog(earthquakes.map(earthquake => earthquake.source))
   var placements = List<Placement>()
   alerts = revisions_by_alert(records)
   for done, ids in alerts {
@@ -84,10 +84,10 @@ fn place_alert(
   ids: [RevisionId],
   records: Records,
   earthquakes: [Earthquake],
-  catalog: [Source],
+  catalog: Catalog,
   criteria: Criteria,
 ) -> List<Placement> {
-  proved require identical(catalog, earthquakes.map(earthquake => earthquake.source))
+  proved require identical(catalog.sources, earthquakes.map(earthquake => earthquake.source))
   claim result.map(placement => placement.entry.id) == ids
   claim every placement in result { placement.is_allowed(records, earthquakes, criteria) }
 

@@ -3,7 +3,7 @@ part placing
 
 import ./criteria { Criteria }
 import ./grading { Evidence }
-import ./matching { Source }
+import ./matching { Catalog }
 import ./records { City, CityKey, Earthquake, Records, Revision, RevisionId }
 
 // `candidates` has the id of each earthquake that the revision's own estimate fits.

@@ -1,7 +1,7 @@
 # Notes
 
 ## Open questions
-- Should a missing onset be able to hold back a `failed`, when there's a blind zone? A late or missed city that isn't excused, and has a strong station with no onset, would be excused if that onset turned out to be inside the zone. Counting it in the highest share in time would break rule 11. So with a zone above 0, the highest share leaves it out, and a verdict can be `undecided` until the onset is supplied. The city isn't excused: the recorded and lowest shares count it, and the "Excused" table doesn't.
+None.
 
 ## Rules that must always hold
 1. A revision issued after strong shaking began never counts as timely.
@@ -40,6 +40,8 @@
 - A revision fits an earthquake that had begun when it was issued, and is within both match limits. The best fit has the least sum of the two errors, each as a share of its limit. A tie goes to the earlier earthquake, and then to the first by id.
 - An alert is about the best fit of its highest-numbered revision that fits any earthquake. Another revision goes to its own best fit only if it doesn't fit that one. So one that describes a foreshock exactly can count for the main shock, with its "Check".
 - An earthquake's "Check" lines are for its revisions first, and then for its cities, in the order of cities.csv. Only a timely city gets one, and never for a weak station or a row with no intensity.
+- A late city's cause goes by the known onsets, with no "Check" if one is missing.
+- Every earthquake in the catalog counts, however distant, so a city with no shaking data for it is unverified. One that's listed under two ids counts twice.
 - Earthquakes are listed by origin and then id. Revisions, matched or not, are listed by time of issue, then alert, then number.
 - `explain` lists an unmatched revision if it has any forecast for the city, even one below the threshold or one that never arrived.
 - Under a lower threshold, a warning that was never sent takes the city's usual delivery delay. That is the median of its recorded ones, including those of unmatched revisions, or the slower of the middle two.
@@ -49,11 +51,12 @@
 - A share out of nobody satisfies its target, so in a range it stands for 100% in time, or for no false alarms.
 - Under another threshold, a city that would be timely is left out of the lowest share in time if a strong station has no onset, even if the report has no "Check" for it.
 - A timely city with a missing onset counts against the lowest share in time, even if its known onset is inside the blind zone.
+- A missing onset may hold back a `failed`, when the blind zone is above 0. Only the highest share in time leaves that city out: the recorded and lowest shares count it, and the "Excused" table doesn't.
 - A `blind_zone_seconds` of `null` is missing, as any optional criterion's is.
 - `verdict` marks every threshold below the real one as estimated, even if no delivery was assumed. A threshold that's given twice gets two rows.
 - A target is read as `max_underestimate` is, so it may be in quotes or end in zeros, and `null` is missing. If both are missing, `verdict` names both.
 - A city of no people, or one that only an unmatched alert warned, is something to judge. One that only a lower threshold would have warned isn't. A missing target is reported first.
-- Several rows of shaking for a city give their highest intensity, and the earliest onset of those that shook strongly. A weaker row's onset is ignored. Several deliveries of a revision give the earliest. Any other repeated row is refused.
+- Several rows of shaking for a city give their highest intensity, and the earliest onset of those that shook strongly. A weaker row's onset is otherwise ignored, but an onset before the origin is refused, even for a weak station. Several deliveries of a revision give the earliest. Any other repeated row is refused.
 - A row of shaking with an empty intensity is no data.
 - A row with an empty intensity or delivery time still needs its city, and its earthquake or revision, to be listed.
 - An invisible character isn't a space, so two words with only one of those between them are one word. A blank name for `explain` is refused as a city that isn't listed.

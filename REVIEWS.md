@@ -1,5 +1,7 @@
 # Reviews
 
+Nothing below is still open. The slow catalog and cases 1, 8 and 11 are fixed, and the owner has settled the other cases as built.
+
 ## 2027-01-09, at cddc7f6
 **No bug found.** I tried these on the built command:
 - 5,000 random archives against a model written for this review, with close earthquakes, ties, lost deliveries, missing onsets and blind zones. It agreed on every city's row in `report`, the outcomes in `explain`, the changes and outcome totals in `what-if`, and every table in `verdict`.

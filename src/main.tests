@@ -2,10 +2,10 @@
 import server/scenarios { CommandResult, read_file, run_command, start_command, write_file }
 
 const example = embed "../example/"
-const expected_report: Str = embed "../test/expected/report.txt"
-const expected_explain: Str = embed "../test/expected/explain.txt"
-const expected_what_if: Str = embed "../test/expected/what-if.txt"
-const expected_verdict: Str = embed "../test/expected/verdict.txt"
+pub const expected_report: Str = embed "../test/expected/report.txt"
+pub const expected_explain: Str = embed "../test/expected/explain.txt"
+pub const expected_what_if: Str = embed "../test/expected/what-if.txt"
+pub const expected_verdict: Str = embed "../test/expected/verdict.txt"
 
 const every_command = [
   "report example",
@@ -14,8 +14,10 @@ const every_command = [
   "verdict example",
 ]
 
-fn with_example(scene: fn()) {
-  scenarios.run(main, autostart: false, () => {
+pub fn with_machine(scene: fn()) { scenarios.run(main, autostart: false, scene) }
+
+pub fn with_example(scene: fn()) {
+  with_machine(() => {
     for (name, bytes) in example { write_file("example/{name}", bytes) }
     scene()
   })
@@ -43,16 +45,10 @@ fn set_blind_zone(seconds: Str) {
   )
 }
 
-fn printed(lines: Str) -> CommandResult { CommandResult { stdout: "{lines}\n" } }
+pub fn printed(lines: Str) -> CommandResult { CommandResult { stdout: "{lines}\n" } }
 
-fn refused(message: Str) -> CommandResult {
+pub fn refused(message: Str) -> CommandResult {
   CommandResult { exit_code: 2, stderr: "quakecard: {message}\n" }
-}
-
-test "report" with scenarios {
-  with_example(() => {
-    expect run_command("report example") == CommandResult { stdout: expected_report }
-  })
 }
 
 test "explain" with scenarios {
@@ -170,225 +166,6 @@ test "a reader that goes away ends the tool with 141" with scenarios {
     process = start_command("report example")
     process.close_output()
     expect process.wait_for_exit(1m) == 141
-  })
-}
-
-test "a rough first revision still counts when its alert moves on" with scenarios {
-  with_example(() => {
-    replace_rows(:cities, "Chilpancingo,283000")
-    replace_rows(:earthquakes, """
-      san-marcos,2026-03-01T12:00:00Z,16.8,-99.6
-      pinotepa,2026-03-01T12:00:40Z,16.3,-98.0
-      """)
-    replace_rows(:revisions, """
-      A,1,2026-03-01T12:00:05Z,2026-03-01T12:00:01Z,17.9,-100.4
-      A,2,2026-03-01T12:00:16Z,2026-03-01T12:00:00Z,16.8,-99.6
-      A,3,2026-03-01T12:00:48Z,2026-03-01T12:00:40Z,16.3,-98.0
-      """)
-    replace_rows(:forecasts, """
-      A,1,Chilpancingo,6
-      A,2,Chilpancingo,4
-      A,3,Chilpancingo,3
-      """)
-    replace_rows(:deliveries, "A,1,Chilpancingo,2026-03-01T12:00:07Z")
-    replace_rows(:shaking, """
-      san-marcos,Chilpancingo,6,2026-03-01T12:00:24Z
-      pinotepa,Chilpancingo,3,
-      """)
-
-    expect run_command("report example") == printed("""
-      Earthquake san-marcos, 2026-03-01T12:00:00Z
-
-      City           People  Shaking  Outcome  Warning  Lead  Detection  Delivery  Cause
-      Chilpancingo  283,000        6  timely   A/1      17 s        5 s       2 s  -
-
-      Outcome      Cities   People
-      timely            1  283,000
-      late              0        0
-      missed            0        0
-      unnecessary       0        0
-      quiet             0        0
-      unverified        0        0
-
-      Check A/1: its own estimate fits no earthquake, so it follows its alert.
-
-      Earthquake pinotepa, 2026-03-01T12:00:40Z
-
-      City           People  Shaking  Outcome  Warning  Lead  Detection  Delivery  Cause
-      Chilpancingo  283,000        3  quiet    -           -          -         -  -
-
-      Outcome      Cities   People
-      timely            0        0
-      late              0        0
-      missed            0        0
-      unnecessary       0        0
-      quiet             1  283,000
-      unverified        0        0
-      """)
-  })
-}
-
-test "a revision that fits nothing follows its alert for just 120 seconds" with scenarios {
-  with_example(() => {
-    replace_rows(:cities, """
-      Oaxaca,271000
-      Puebla,1692000
-      Toluca,911000
-      """)
-    replace_rows(:earthquakes, "san-marcos,2026-03-01T12:00:00Z,16.8,-99.6")
-    replace_rows(:revisions, """
-      A,1,2026-03-01T12:00:06Z,2026-03-01T12:00:00Z,16.8,-99.6
-      A,2,2026-03-01T12:02:06Z,2026-03-01T12:02:00Z,19.0,-104.0
-      A,3,2026-03-01T12:02:06.500000Z,2026-03-01T12:02:00Z,19.0,-104.0
-      A,4,2026-03-08T12:00:06Z,2026-03-08T12:00:00Z,19.0,-104.0
-      """)
-    replace_rows(:forecasts, """
-      A,1,Oaxaca,3
-      A,2,Puebla,5
-      A,3,Toluca,5
-      A,4,Oaxaca,5
-      """)
-    replace_rows(:deliveries, """
-      A,2,Puebla,2026-03-01T12:02:08Z
-      A,3,Toluca,2026-03-01T12:02:09Z
-      A,4,Oaxaca,2026-03-08T12:00:08Z
-      """)
-    replace_rows(:shaking, """
-      san-marcos,Oaxaca,3,
-      san-marcos,Puebla,3,
-      san-marcos,Toluca,3,
-      """)
-
-    expect run_command("report example") == printed("""
-      Earthquake san-marcos, 2026-03-01T12:00:00Z
-
-      City       People  Shaking  Outcome      Warning  Lead  Detection  Delivery  Cause
-      Oaxaca    271,000        3  quiet        -           -          -         -  -
-      Puebla  1,692,000        3  unnecessary  A/2         -      126 s       2 s  -
-      Toluca    911,000        3  quiet        -           -          -         -  -
-
-      Outcome      Cities     People
-      timely            0          0
-      late              0          0
-      missed            0          0
-      unnecessary       1  1,692,000
-      quiet             2  1,182,000
-      unverified        0          0
-
-      Check A/2: its own estimate fits no earthquake, so it follows its alert.
-
-      Revisions that match no earthquake
-
-      Revision  Issued                  Cities warned (unverified)
-      A/3       2026-03-01T12:02:06.5Z  Toluca
-      A/4       2026-03-08T12:00:06Z    Oaxaca
-      """)
-  })
-}
-
-test "a lost warning that was already too late has both causes" with scenarios {
-  with_example(() => {
-    replace_rows(:cities, """
-      Acapulco,780000
-      Chilpancingo,283000
-      Puebla,1692000
-      Toluca,911000
-      """)
-    replace_rows(:earthquakes, "san-marcos,2026-03-01T12:00:00Z,16.8,-99.6")
-    replace_rows(:revisions, "A,1,2026-03-01T12:00:11Z,2026-03-01T12:00:00Z,16.8,-99.6")
-    replace_rows(:forecasts, """
-      A,1,Acapulco,6
-      A,1,Chilpancingo,6
-      A,1,Puebla,6
-      A,1,Toluca,6
-      """)
-    replace_rows(:deliveries, "")
-    replace_rows(:shaking, """
-      san-marcos,Acapulco,7,2026-03-01T12:00:10Z
-      san-marcos,Chilpancingo,6,2026-03-01T12:00:15.900000Z
-      san-marcos,Puebla,6,2026-03-01T12:00:16Z
-      san-marcos,Toluca,6,
-      """)
-
-    expect run_command("report example") == printed("""
-      Earthquake san-marcos, 2026-03-01T12:00:00Z
-
-      City             People  Shaking  Outcome  Warning  Lead  Detection  Delivery  Cause
-      Acapulco        780,000        7  missed   -           -       11 s         -  slow detection and not delivered
-      Chilpancingo    283,000        6  missed   -           -       11 s         -  slow detection and not delivered
-      Puebla        1,692,000        6  missed   -           -       11 s         -  not delivered
-      Toluca          911,000        6  missed   -           -       11 s         -  not delivered
-
-      Outcome      Cities     People
-      timely            0          0
-      late              0          0
-      missed            4  3,666,000
-      unnecessary       0          0
-      quiet             0          0
-      unverified        0          0
-      """)
-  })
-}
-
-test "a timely city is pointed out if a strong station has no onset" with scenarios {
-  with_example(() => {
-    replace_rows(:cities, """
-      Toluca,911000
-      Acapulco,780000
-      Chilpancingo,283000
-      Puebla,1692000
-      """)
-    replace_rows(:earthquakes, "san-marcos,2026-03-01T12:00:00Z,16.8,-99.6")
-    replace_rows(:revisions, """
-      A,1,2026-03-01T12:00:06Z,2026-03-01T12:00:01Z,17.9,-100.4
-      A,2,2026-03-01T12:00:11Z,2026-03-01T12:00:00Z,16.8,-99.6
-      """)
-    replace_rows(:forecasts, """
-      A,1,Acapulco,6
-      A,2,Chilpancingo,6
-      A,2,Puebla,6
-      A,2,Toluca,6
-      """)
-    replace_rows(:deliveries, """
-      A,1,Acapulco,2026-03-01T12:00:08Z
-      A,2,Chilpancingo,2026-03-01T12:00:13Z
-      A,2,Puebla,2026-03-01T12:00:13Z
-      A,2,Toluca,2026-03-01T12:00:14Z
-      """)
-    replace_rows(:shaking, """
-      san-marcos,Acapulco,7,2026-03-01T12:00:10Z
-      san-marcos,Acapulco,6,
-      san-marcos,Chilpancingo,6,2026-03-01T12:00:24Z
-      san-marcos,Chilpancingo,4.9,
-      san-marcos,Chilpancingo,,
-      san-marcos,Puebla,6,2026-03-01T12:01:14Z
-      san-marcos,Puebla,5,
-      san-marcos,Toluca,5,2026-03-01T12:01:20Z
-      san-marcos,Toluca,6,
-      san-marcos,Toluca,7,
-      """)
-
-    expect run_command("report example") == printed("""
-      Earthquake san-marcos, 2026-03-01T12:00:00Z
-
-      City             People  Shaking  Outcome  Warning  Lead  Detection  Delivery  Cause
-      Toluca          911,000        7  timely   A/2      66 s       11 s       3 s  -
-      Acapulco        780,000        7  late     A/1       2 s        6 s       2 s  slow detection
-      Chilpancingo    283,000        6  timely   A/2      11 s       11 s       2 s  -
-      Puebla        1,692,000        6  timely   A/2      61 s       11 s       2 s  -
-
-      Outcome      Cities     People
-      timely            3  2,886,000
-      late              1    780,000
-      missed            0          0
-      unnecessary       0          0
-      quiet             0          0
-      unverified        0          0
-
-      Check A/1: its own estimate fits no earthquake, so it follows its alert.
-      Check Toluca: a station that shook strongly has no onset.
-      Check Puebla: a station that shook strongly has no onset.
-      """)
   })
 }
 

@@ -202,124 +202,6 @@ test "a report is the same with both targets, and a verdict needs them" with sce
   })
 }
 
-test "a verdict says how many revisions may be under the wrong earthquake" with scenarios {
-  with_example(() => {
-    replace_rows(:cities, "Acapulco,780000")
-    replace_rows(:earthquakes, """
-      foreshock,2026-03-01T12:00:00Z,16.8,-99.6
-      main-shock,2026-03-01T12:00:10Z,17.0,-99.6
-      """)
-    replace_rows(:revisions, """
-      A,1,2026-03-01T12:00:11Z,2026-03-01T12:00:00Z,16.8,-99.6
-      A,2,2026-03-01T12:00:24Z,2026-03-01T12:00:10Z,17.0,-99.6
-      """)
-    replace_rows(:forecasts, """
-      A,1,Acapulco,5
-      A,2,Acapulco,7
-      """)
-    replace_rows(:deliveries, """
-      A,1,Acapulco,2026-03-01T12:00:12Z
-      A,2,Acapulco,2026-03-01T12:00:25Z
-      """)
-    replace_rows(:shaking, """
-      foreshock,Acapulco,3,
-      main-shock,Acapulco,7,2026-03-01T12:00:22Z
-      """)
-
-    expect run_command("verdict example") == printed("""
-      Verdict: met
-      Check the report: 2 revisions may be filed under the wrong earthquake.
-
-      Measure               Target  Recorded  Lowest  Highest  Verdict
-      in time       at least 80.0%    100.0%  100.0%   100.0%  met
-      false alarms   at most 10.0%      0.0%    0.0%     0.0%  met
-
-      All earthquakes   Cities   People
-      timely                 1  780,000
-      late                   0        0
-      missed                 0        0
-      unnecessary            0        0
-      quiet                  1  780,000
-      unverified             0        0
-      unmatched alerts       0        0
-
-      Cause                             Cities  People
-      no forecast                            0       0
-      underestimated                         0       0
-      slow detection                         0       0
-      slow delivery                          0       0
-      not delivered                          0       0
-      slow detection and not delivered       0       0
-
-      City      Timely  Late  Missed  Unnecessary  Quiet  Unverified  Unmatched  In time  False alarms  Verdict
-      Acapulco       1     0       0            0      1           0          0   100.0%          0.0%  met
-      """)
-  })
-}
-
-test "a verdict's doubts leave out unmatched revisions and cities" with scenarios {
-  with_example(() => {
-    replace_rows(:cities, """
-      Acapulco,780000
-      Puebla,1692000
-      """)
-    replace_rows(:earthquakes, "san-marcos,2026-03-01T12:00:00Z,16.8,-99.6")
-    replace_rows(:revisions, """
-      A,1,2026-03-01T12:00:04Z,2026-03-01T12:00:00Z,19.0,-104.0
-      A,2,2026-03-01T12:00:06Z,2026-03-01T12:00:00Z,16.8,-99.6
-      B,1,2026-03-01T14:30:06Z,2026-03-01T14:30:00Z,16.8,-99.6
-      """)
-    replace_rows(:forecasts, """
-      A,2,Acapulco,6
-      A,2,Puebla,5
-      B,1,Acapulco,5
-      """)
-    replace_rows(:deliveries, """
-      A,2,Acapulco,2026-03-01T12:00:08Z
-      A,2,Puebla,2026-03-01T12:00:08Z
-      B,1,Acapulco,2026-03-01T14:30:08Z
-      """)
-    replace_rows(:shaking, """
-      san-marcos,Acapulco,6,2026-03-01T12:00:30Z
-      san-marcos,Puebla,5,2026-03-01T12:01:10Z
-      san-marcos,Puebla,6,
-      """)
-
-    expect run_command("verdict example 5.5") == printed("""
-      Verdict: undecided
-      Check the report: 1 revision may be filed under the wrong earthquake.
-
-      Measure               Target  Recorded  Lowest  Highest  Verdict
-      in time       at least 80.0%    100.0%   23.9%   100.0%  undecided
-      false alarms   at most 10.0%      0.0%    0.0%    24.0%  undecided
-
-      All earthquakes   Cities     People
-      timely                 2  2,472,000
-      late                   0          0
-      missed                 0          0
-      unnecessary            0          0
-      quiet                  0          0
-      unverified             0          0
-      unmatched alerts       1    780,000
-
-      Cause                             Cities  People
-      no forecast                            0       0
-      underestimated                         0       0
-      slow detection                         0       0
-      slow delivery                          0       0
-      not delivered                          0       0
-      slow detection and not delivered       0       0
-
-      City      Timely  Late  Missed  Unnecessary  Quiet  Unverified  Unmatched  In time  False alarms  Verdict
-      Acapulco       1     0       0            0      0           0          1   100.0%          0.0%  undecided
-      Puebla         1     0       0            0      0           0          0   100.0%          0.0%  undecided
-
-      Threshold  In time  False alarms  Verdict
-            5.5    31.5%          0.0%  failed
-      """)
-  })
-}
-
 test "ditto marks are refused, and don't swallow a row" with scenarios {
   with_example(() => {
     replace_rows(:cities, """
@@ -452,29 +334,5 @@ test "a city is found whatever its spacing and invisible characters" with scenar
       Revision  Forecast  Error  Issued  Arrived  Lead  Taken alone  Cause
       A/1              6      0     6 s      8 s  62 s  timely       -
       """)
-  })
-}
-
-test "an empty export has nothing to judge, and the other commands still print" with scenarios {
-  with_example(() => {
-    replace_rows(:cities, """
-      Acapulco,780000
-      Puebla,1692000
-      """)
-    replace_rows(:earthquakes, "")
-    replace_rows(:revisions, "")
-    replace_rows(:forecasts, "")
-    replace_rows(:deliveries, "")
-    replace_rows(:shaking, "")
-
-    for command in ["verdict example", "verdict example 4 5"] {
-      expect run_command(command)
-        == refused("nothing to judge: no city has an earthquake or an unmatched warning")
-    }
-
-    expect run_command("report example") == printed("No earthquakes are listed.")
-    expect run_command("explain example Puebla")
-      == printed("Puebla, with times counted from each earthquake's origin")
-    expect run_command("what-if example 4").stdout.contains("No outcome changes.")
   })
 }

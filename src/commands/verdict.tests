@@ -1,6 +1,6 @@
 // Tests `verdict` through the real main.
 import server/scenarios { CommandResult, run_command }
-import ../main { expected_verdict, printed, with_example }
+import ../main { expected_verdict, printed, refused, with_example }
 import ./archives { Archive, OptionalCriteria }
 
 test "verdict" with scenarios {
@@ -432,4 +432,18 @@ test "verdict refuses a bad threshold as what-if does" with scenarios {
     refusal = run_command("verdict example {thresholds}")
     expect refusal.exit_code == 2 and refusal == run_command("what-if example {thresholds}")
   })
+}
+
+test "an empty export has nothing to judge, and the other commands still print" with scenarios {
+  archive = Archive { earthquakes: "", revisions: "", forecasts: "", deliveries: "", shaking: "" }
+
+  for command in ["verdict records", "verdict records 4 5"] {
+    expect archive.run(command)
+      == refused("nothing to judge: no city has an earthquake or an unmatched warning")
+  }
+
+  expect archive.run("report records") == printed("No earthquakes are listed.")
+  expect archive.run("explain records Puebla")
+    == printed("Puebla, with times counted from each earthquake's origin")
+  expect archive.run("what-if records 4").stdout.contains("No outcome changes.")
 }

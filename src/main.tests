@@ -30,60 +30,10 @@ fn replace_rows(sheet: Sheet, rows: Str) {
   write_file(path, "{text.lines()[0]}\n{rows}")
 }
 
-// Gives the example other optional criteria, in place of its targets.
-fn replace_targets(members: Str) {
-  text = read_file("example/criteria.json") else panic("the example has criteria")
-  (required, _) = text.cut_text(",\n  \"min_timely_percent")
-  comma = if members.is_empty() { "" } else { ",\n  " }
-  write_file("example/criteria.json", "{required}{comma}{members}}")
-}
-
-// Gives the example a blind zone, beside its own targets.
-fn set_blind_zone(seconds: Str) {
-  replace_targets(
-    `"min_timely_percent": 80, "max_false_alarm_percent": 10, "blind_zone_seconds": ` + seconds
-  )
-}
-
 pub fn printed(lines: Str) -> CommandResult { CommandResult { stdout: "{lines}\n" } }
 
 pub fn refused(message: Str) -> CommandResult {
   CommandResult { exit_code: 2, stderr: "quakecard: {message}\n" }
-}
-
-test "only verdict needs the targets, and it names what's missing" with scenarios {
-  (given, missing) = each(
-    (`"min_timely_percent": 90`, "max_false_alarm_percent"),
-    (`"max_false_alarm_percent": 20`, "min_timely_percent"),
-    ("", "min_timely_percent and max_false_alarm_percent"),
-  )
-  with_example(() => {
-    replace_targets(given)
-    expect run_command("verdict example") == refused("criteria.json: verdict needs {missing}")
-    expect run_command("report example") == CommandResult { stdout: expected_report }
-    expect run_command("explain example Chilpancingo") == CommandResult { stdout: expected_explain }
-    expect run_command("what-if example 4 5") == CommandResult { stdout: expected_what_if }
-  })
-}
-
-test "every command refuses a bad target" with scenarios {
-  command = each("report example", "explain example Puebla", "what-if example 4", "verdict example")
-  (name, value, reason) = each(
-    ("min_timely_percent", "100.1", "must be 0 to 100"),
-    ("max_false_alarm_percent", "9.05", "must have at most 1 digits after the point"),
-  )
-  with_example(() => {
-    replace_targets("\"{name}\": {value}")
-    expect run_command(command) == refused("criteria.json: \"{name}\": {reason}")
-  })
-}
-
-test "every command refuses a negative blind zone" with scenarios {
-  command = each("report example", "explain example Puebla", "what-if example 4", "verdict example")
-  with_example(() => {
-    set_blind_zone("-1")
-    expect run_command(command) == refused(`criteria.json: "blind_zone_seconds": can't be negative`)
-  })
 }
 
 test "bad input is named, and nothing is graded" with scenarios {
@@ -97,16 +47,6 @@ test "bad input is named, and nothing is graded" with scenarios {
     write_file("example/criteria.json", `{"min_lead_seconds": -1}`)
     expect run_command("report example")
       == refused(`criteria.json: "min_lead_seconds": can't be negative`)
-  })
-}
-
-test "a misspelled criterion is refused, and not ignored" with scenarios {
-  with_example(() => {
-    criteria = read_file("example/criteria.json") else panic("the example has criteria")
-    write_file("example/criteria.json", criteria.replace("}", `, "max_underestimat": 1}`))
-    expect run_command("report example") == refused(
-      "criteria.json: line 10: max_underestimat isn't allowed here. Did you mean max_underestimate?"
-    )
   })
 }
 
@@ -162,43 +102,6 @@ test "a full delivery log is accepted, and only its times need a forecast" with 
     replace_rows(:deliveries, "A,1,Oaxaca,\nA,1,Oaxaca,2026-03-01T12:00:08Z")
     expect run_command("report example")
       == refused("deliveries.csv: this revision has no forecast for this city, on line 3")
-  })
-}
-
-test "a report is the same with both targets, and a verdict needs them" with scenarios {
-  with_example(() => {
-    replace_targets(`"min_timely_percent": 90, "max_false_alarm_percent": 20`)
-    replace_rows(:cities, "Puebla,1692000")
-    replace_rows(:earthquakes, "san-marcos,2026-03-01T12:00:00Z,16.5,-99.5")
-    replace_rows(:revisions, "A,1,2026-03-01T12:00:06Z,2026-03-01T12:00:00Z,16.5,-99.5")
-    replace_rows(:forecasts, "A,1,Puebla,5")
-    replace_rows(:deliveries, "A,1,Puebla,2026-03-01T12:00:08Z")
-    replace_rows(:shaking, "san-marcos,Puebla,5.5,2026-03-01T12:01:10Z")
-
-    expect run_command("report example") == printed("""
-      Earthquake san-marcos, 2026-03-01T12:00:00Z
-
-      City       People  Shaking  Outcome  Warning  Lead  Detection  Delivery  Cause
-      Puebla  1,692,000      5.5  timely   A/1      62 s        6 s       2 s  -
-
-      Outcome      Cities     People
-      timely            1  1,692,000
-      late              0          0
-      missed            0          0
-      unnecessary       0          0
-      quiet             0          0
-      unverified        0          0
-      """)
-
-    write_file(
-      "example/criteria.json",
-      """
-        \{"alert_threshold": 4.5, "strong_shaking": 5, "min_lead_seconds": 5, "match_seconds": 15,
-        "match_km": 100, "default_delivery_seconds": 3, "min_timely_percent": 90}
-        """,
-    )
-    expect run_command("verdict example")
-      == refused("criteria.json: verdict needs max_false_alarm_percent")
   })
 }
 

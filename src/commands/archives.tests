@@ -3,6 +3,13 @@
 import server/scenarios { CommandResult, run_command, write_file }
 import ../main { with_machine }
 
+pub const every_command = [
+  "report records",
+  "explain records Puebla",
+  "what-if records 4",
+  "verdict records",
+]
+
 // Each value is spelled as in criteria.json, which leaves out one that's none.
 pub data OptionalCriteria {
   min_timely_percent: Text? = "80",

@@ -128,3 +128,51 @@ test "explain gives the city's doubts, and its unmatched revisions" with scenari
     C/3              4  2026-03-08T12:00:12Z  -
     """)
 }
+
+test "explain judges each revision as far as it can without an onset, or any data" with scenarios {
+  archive = Archive {
+    cities: "Oaxaca,271000",
+    earthquakes: """
+      san-marcos,2026-03-01T12:00:00Z,16.8,-99.6
+      pinotepa,2026-03-01T13:00:00Z,16.3,-98.0
+      """,
+    revisions: """
+      A,1,2026-03-01T12:00:06Z,2026-03-01T12:00:00Z,16.8,-99.6
+      A,2,2026-03-01T12:00:09Z,2026-03-01T12:00:00Z,16.8,-99.6
+      A,3,2026-03-01T12:00:12Z,2026-03-01T12:00:00Z,16.8,-99.6
+      B,1,2026-03-01T13:00:07Z,2026-03-01T13:00:00Z,16.3,-98.0
+      """,
+    forecasts: """
+      A,1,Oaxaca,4
+      A,2,Oaxaca,5
+      A,3,Oaxaca,6.5
+      B,1,Oaxaca,5
+      """,
+    deliveries: """
+      A,3,Oaxaca,2026-03-01T12:00:14Z
+      B,1,Oaxaca,2026-03-01T13:00:09Z
+      """,
+    shaking: """
+      san-marcos,Oaxaca,6,
+      pinotepa,Oaxaca,,
+      """,
+  }
+
+  expect archive.run("explain records Oaxaca") == printed("""
+    Oaxaca, with times counted from each earthquake's origin
+
+    Earthquake san-marcos, 2026-03-01T12:00:00Z
+    Outcome: unverified. Shaking reached 6.
+
+    Revision  Forecast  Error  Issued  Arrived  Lead  Taken alone  Cause
+    A/1              4     -2     6 s        -     -  missed       underestimated
+    A/2              5     -1     9 s        -     -  missed       not delivered
+    A/3            6.5    0.5    12 s     14 s     -  unverified   -
+
+    Earthquake pinotepa, 2026-03-01T13:00:00Z
+    Outcome: unverified. There is no shaking data.
+
+    Revision  Forecast  Error  Issued  Arrived  Lead  Taken alone  Cause
+    B/1              5      -     7 s      9 s     -  unverified   -
+    """)
+}

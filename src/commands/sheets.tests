@@ -150,3 +150,19 @@ test "a city is found whatever its spacing and invisible characters" with scenar
     A/1              6      0     6 s      8 s  62 s  timely       -
     """)
 }
+
+test "even a weak station's onset is refused if it's before the origin" with scenarios {
+  archive = Archive {
+    cities: "Puebla,1692000",
+    revisions: "",
+    forecasts: "",
+    deliveries: "",
+    shaking: """
+      san-marcos,Puebla,6,2026-03-01T12:01:10Z
+      san-marcos,Puebla,3,2026-03-01T11:59:59Z
+      """,
+  }
+
+  expect archive.run("report records")
+    == refused("shaking.csv: strong shaking began before the earthquake did, on line 3")
+}

@@ -447,3 +447,48 @@ test "an empty export has nothing to judge, and the other commands still print" 
     == printed("Puebla, with times counted from each earthquake's origin")
   expect archive.run("what-if records 4").stdout.contains("No outcome changes.")
 }
+
+test "with no earthquakes, an unmatched warning leaves the verdict undecided" with scenarios {
+  archive = Archive {
+    cities: """
+      Puebla,1692000
+      Toluca,911000
+      """,
+    earthquakes: "",
+    forecasts: """
+      A,1,Puebla,6
+      A,1,Toluca,4
+      """,
+    deliveries: "A,1,Puebla,2026-03-01T12:00:08Z",
+    shaking: "",
+  }
+
+  expect archive.run("verdict records") == printed("""
+    Verdict: undecided
+
+    Measure               Target  Recorded  Lowest  Highest  Verdict
+    in time       at least 80.0%         -    0.0%   100.0%  undecided
+    false alarms   at most 10.0%         -    0.0%   100.0%  undecided
+
+    All earthquakes   Cities     People
+    timely                 0          0
+    late                   0          0
+    missed                 0          0
+    unnecessary            0          0
+    quiet                  0          0
+    unverified             0          0
+    unmatched alerts       1  1,692,000
+
+    Cause                             Cities  People
+    no forecast                            0       0
+    underestimated                         0       0
+    slow detection                         0       0
+    slow delivery                          0       0
+    not delivered                          0       0
+    slow detection and not delivered       0       0
+
+    City    Timely  Late  Missed  Unnecessary  Quiet  Unverified  Unmatched  In time  False alarms  Verdict
+    Puebla       0     0       0            0      0           0          1        -             -  undecided
+    Toluca       0     0       0            0      0           0          0        -             -  met
+    """)
+}

@@ -1,5 +1,5 @@
 // The verdict on the network over all of its earthquakes, and the counts behind it.
-import ./card { Card, Tally }
+import ./card { Card }
 import ./criteria { Intensity, Targets }
 import ./delays { Cause }
 import ./findings { Finding }
@@ -8,8 +8,14 @@ import ./judgment { Judgment }
 import ./records { City }
 import ./review { Review }
 import ./shares
+import ./tally { Tally }
 
-pub data Counts { by_outcome: Map<Outcome, Tally>, unmatched: Tally, by_cause: Map<Cause, Tally> }
+// The cities of every earthquake and unmatched alert, at the real threshold.
+pub data VerdictTotals {
+  by_outcome: Map<Outcome, Tally>,
+  unmatched: Tally,
+  by_cause: Map<Cause, Tally>,
+}
 
 // This counts earthquakes and unmatched alerts, and not people.
 pub data CityRow { city: City, by_outcome: Map<Outcome, Int>, unmatched: Int, judgment: Judgment }
@@ -19,7 +25,7 @@ pub data ThresholdRow { threshold: Intensity, judgment: Judgment, is_estimate: B
 pub data Assessment {
   network: Judgment,
   doubtful_revisions: Int,  // These have a "Check" line in the report.
-  totals: Counts,
+  totals: VerdictTotals,
   excused: Tally?,  // This is none if the criteria have no blind zone.
   cities: List<CityRow>,
   thresholds: List<ThresholdRow>,
@@ -82,7 +88,7 @@ pub fn Assessment.new(
   Assessment {
     network: Judgment(found, targets),
     doubtful_revisions: review.events.sum(event => event.doubtful_entries().size),
-    totals: Counts(found),
+    totals: VerdictTotals(found),
     excused: review.criteria.blind_zone.map(_ => tally_excused(found)),
     cities: review.cities.map((key, city) => CityRow(city, by_city.get(key) else [], targets)),
     thresholds: thresholds.map(threshold => ThresholdRow(review, threshold, targets)),
@@ -95,11 +101,11 @@ fn tally_excused(found: [Finding]) -> Tally {
 }
 
 fn CityRow.new(city: City, found: [Finding], targets: Targets) -> CityRow {
-  counts = Counts(found)
+  totals = VerdictTotals(found)
   CityRow {
     city,
-    by_outcome: Map.of(Outcome.all, outcome => (outcome, counts.by_outcome[outcome].cities)),
-    unmatched: counts.unmatched.cities,
+    by_outcome: Map.of(Outcome.all, outcome => (outcome, totals.by_outcome[outcome].cities)),
+    unmatched: totals.unmatched.cities,
     judgment: Judgment(found.map(one => Finding { ..one, people: 1 }), targets),
   }
 }
@@ -112,42 +118,37 @@ fn ThresholdRow.new(review: Review, threshold: Intensity, targets: Targets) -> T
   }
 }
 
-fn Counts.new(found: [Finding]) -> Counts {
+fn VerdictTotals.new(found: [Finding]) -> VerdictTotals {
   claim result.has_outcomes_of(found)
   claim result.unmatched.cities == found.count(one => one.is_unmatched)
   claim if every one in found { one.has_cause_if_due() } { result.do_causes_add_up() }
 
-  var counts = Counts {
+  var totals = VerdictTotals {
     by_outcome: Map.of(Outcome.all, outcome => (outcome, Tally {})),
     unmatched: Tally {},
     by_cause: Map.of(Cause.all, cause => (cause, Tally {})),
   }
 
   for at, finding in found {
-    invariant counts.has_outcomes_of(found[..at])
-    invariant counts.unmatched.cities == found[..at].count(one => one.is_unmatched)
-    invariant if every one in found { one.has_cause_if_due() } { counts.do_causes_add_up() }
+    invariant totals.has_outcomes_of(found[..at])
+    invariant totals.unmatched.cities == found[..at].count(one => one.is_unmatched)
+    invariant if every one in found { one.has_cause_if_due() } { totals.do_causes_add_up() }
 
     if finding.is_unmatched {
-      add(edit counts.unmatched, finding)
+      totals.unmatched.add_city(finding.people)
     } else {
-      add(edit counts.by_outcome[finding.outcome], finding)
+      totals.by_outcome[finding.outcome].add_city(finding.people)
     }
 
-    if finding.cause is some(cause) { add(edit counts.by_cause[cause], finding) }
+    if finding.cause is some(cause) { totals.by_cause[cause].add_city(finding.people) }
   }
 
-  counts
-}
-
-fn add(edit tally: Tally, finding: Finding) {
-  tally.cities += 1
-  tally.people += finding.people
+  totals
 }
 
 // The rest is only for the claims.
 
-spec fn Counts.has_outcomes_of(self, found: [Finding]) -> Bool {
+spec fn VerdictTotals.has_outcomes_of(self, found: [Finding]) -> Bool {
   every outcome: Outcome {
     @by_outcome.get(outcome) is some(tally)
       and tally.cities == findings.cities_graded(found, outcome)
@@ -155,7 +156,7 @@ spec fn Counts.has_outcomes_of(self, found: [Finding]) -> Bool {
   }
 }
 
-spec fn Counts.do_causes_add_up(self) -> Bool {
+spec fn VerdictTotals.do_causes_add_up(self) -> Bool {
   late = @by_outcome.get(:late) else return false
   missed = @by_outcome.get(:missed) else return false
   @by_cause.values().sum(tally => tally.cities) == late.cities + missed.cities

@@ -52,7 +52,7 @@ test "the totals are the sums of the cards, and each late or missed city has one
     for cause in Cause.all {
       var expected = Tally {}
       for grade in cards.flat_map(card => card.grades) {
-        if grade.cause == cause { expected.add(grade.city) }
+        if grade.cause == cause { expected.add_city(grade.city.population) }
       }
 
       expect totals.by_cause[cause] == expected

@@ -4,6 +4,7 @@ import ./delays { Cause, Delays }
 import ./grading { Evidence, Notice, Outcome, Shaking }
 import ./records { City }
 import ./review { Event, Review }
+import ./tally { Tally }
 
 pub data Grade {
   city: City,
@@ -15,13 +16,7 @@ pub data Grade {
   cause: Cause?,
 }
 
-pub data Tally { cities: Int = 0, people: Int = 0 }
 pub type Card { pub readonly grades: List<Grade> }
-
-pub fn Tally.add(edit self, city: City) {
-  @cities += 1
-  @people += city.population
-}
 
 pub fn Grade.new(city: City, evidence: Evidence, criteria: Criteria) -> Grade {
   claim result.city == city and result.shaking == evidence.shaking

@@ -1,7 +1,7 @@
 // Compares the library with a plain model of NOTES.md, on closely spaced earthquakes. Unlike the
 // one in model.tests, this model works out for itself which earthquake each revision was about.
 import ./assessment { Assessment }
-import ./card { Card, Tally }
+import ./card { Card }
 import ./criteria { Level, Percent, Targets, Tenths }
 import ./delays { Cause }
 import ./grading { Outcome }
@@ -10,6 +10,7 @@ import ./judgment { Judgment, Score, Verdict }
 import ./records { city_key }
 import ./reports
 import ./review { Entry }
+import ./tally { Tally }
 import ./trial { Trial }
 import ./worlds { Alert, Quake, Rules, Sent, Start, Town, World, meters_per_step, strong, worlds }
 

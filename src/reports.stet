@@ -1,6 +1,6 @@
 // Writes the library's results as text for people.
-import ./assessment { Assessment, CityRow, Counts, ThresholdRow }
-import ./card { Card, Grade, Tally }
+import ./assessment { Assessment, CityRow, VerdictTotals, ThresholdRow }
+import ./card { Card, Grade }
 import ./comparison { Comparison }
 import ./criteria { Intensity }
 import ./delays { Cause }
@@ -9,6 +9,7 @@ import ./judgment { Judgment, Score }
 import ./layout { columns, level, line, percent, seconds, utc }
 import ./records { City, CityKey }
 import ./review { Entry, Event, Review }
+import ./tally { Tally }
 import ./trial { Change, Trial }
 
 table describe(cause: Cause) -> Str {
@@ -316,13 +317,13 @@ fn score_row(measure: Str, limit: Str, score: Score) -> List<Text> {
   ]
 }
 
-fn outcome_table(totals: Counts) -> Text {
+fn outcome_table(totals: VerdictTotals) -> Text {
   var rows = totals.by_outcome.map((outcome, tally) => tally_row(outcome.name, tally))
   rows.push(tally_row("unmatched alerts", totals.unmatched))
   tallies("All earthquakes", rows)
 }
 
-fn cause_table(totals: Counts) -> Text {
+fn cause_table(totals: VerdictTotals) -> Text {
   tallies("Cause", totals.by_cause.map((cause, tally) => tally_row(describe(cause), tally)))
 }
 

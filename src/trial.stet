@@ -1,19 +1,28 @@
 // Tries another alert threshold on every city in every earthquake.
-import ./card { Tally }
 import ./criteria { Intensity, Span }
 import ./grading { Outcome }
 import ./records { City, CityKey }
 import ./review { Entry, Event, Review }
+import ./tally { Tally }
 import ./what_if { Replay }
 
 // An outcome that would have changed, or that only stays the same by an estimate.
 pub data Change { earthquake: Text, city: City, actual: Outcome, replay: Replay }
 
-// A city counts once for each earthquake in `by_outcome`, and in `unmatched` once for each alert
-// that warned it of no known earthquake.
-pub data Totals { by_outcome: Map<Outcome, Tally>, unmatched: Tally, is_unmatched_estimate: Bool }
+// The totals under one threshold. A city counts once for each earthquake in `by_outcome`, and in
+// `unmatched` once for each alert that warned it of no known earthquake.
+pub data TrialTotals {
+  by_outcome: Map<Outcome, Tally>,
+  unmatched: Tally,
+  is_unmatched_estimate: Bool,
+}
 
-pub data Trial { threshold: Intensity, changes: List<Change>, actual: Totals, tried: Totals }
+pub data Trial {
+  threshold: Intensity,
+  changes: List<Change>,
+  actual: TrialTotals,
+  tried: TrialTotals,
+}
 
 pub fn Trial.new(review: Review, threshold: Intensity) -> Trial {
   claim if threshold == review.criteria.alert_threshold { result.changes.is_empty() }
@@ -96,22 +105,22 @@ fn Trial.add(edit self, earthquake: Str, city: City, actual: Outcome, replay: Re
       old @changes + [Change { earthquake, city, actual, replay }]
     }
 
-  @actual.by_outcome[actual].add(city)
-  @tried.by_outcome[replay.outcome].add(city)
+  @actual.by_outcome[actual].add_city(city.population)
+  @tried.by_outcome[replay.outcome].add_city(city.population)
   if replay.outcome != actual or replay.is_estimate {
     @changes.push(Change { earthquake, city, actual, replay })
   }
 }
 
-fn starting_totals(review: Review, threshold: Intensity) -> Totals {
+fn starting_totals(review: Review, threshold: Intensity) -> TrialTotals {
   claim result.all_people() == 0
   claim every outcome: Outcome { result.people(outcome) == 0 }
 
   warnings = unmatched_warnings(review, threshold)
   var unmatched = Tally {}
-  for warning in warnings { unmatched.add(review.cities[warning.city]) }
+  for warning in warnings { unmatched.add_city(review.cities[warning.city].population) }
 
-  Totals {
+  TrialTotals {
     by_outcome: Map.of(Outcome.all, outcome => (outcome, Tally {})),
     unmatched,
     is_unmatched_estimate: warnings.any(warning => warning.is_estimate),
@@ -157,7 +166,12 @@ fn collect_delays(entries: [Entry], edit recorded: Map<CityKey, List<Span>>) {
 
 // The rest is only for the claims.
 
-spec fn Totals.is_one_more_than(self, before: Totals, outcome: Outcome, city: City) -> Bool {
+spec fn TrialTotals.is_one_more_than(
+  self,
+  before: TrialTotals,
+  outcome: Outcome,
+  city: City,
+) -> Bool {
   @all_people() == before.all_people() + city.population and every other: Outcome {
     @people(other) == before.people(other) + if other == outcome { city.population } else { 0 }
   }
@@ -189,8 +203,12 @@ spec fn change_for(
 }
 
 spec fn population(cities: [City]) -> Int { cities.sum(city => city.population) }
-spec fn Totals.people(self, outcome: Outcome) -> Int { @by_outcome.get(outcome)?.people else 0 }
-spec fn Totals.all_people(self) -> Int { @by_outcome.values().sum(tally => tally.people) }
+
+spec fn TrialTotals.people(self, outcome: Outcome) -> Int {
+  @by_outcome.get(outcome)?.people else 0
+}
+
+spec fn TrialTotals.all_people(self) -> Int { @by_outcome.values().sum(tally => tally.people) }
 
 // This is negative if more people left the outcome than joined it.
 spec fn people_gained(changes: [Change], outcome: Outcome) -> Int {

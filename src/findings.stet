@@ -121,7 +121,7 @@ pub fn in_earthquake(
     people: city.population,
     outcome,
     cause: delays.cause(evidence, criteria),
-    is_warned: what_if.has_warned(evidence.notices, criteria.alert_threshold),
+    is_warned: evidence.notices.any(notice => notice.has_warned(criteria.alert_threshold)),
     has_shaking: evidence.shaking is not none,
     lacks_onset,
     excuse: excuse(outcome, evidence, lacks_onset, criteria),

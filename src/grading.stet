@@ -54,6 +54,11 @@ pub fn combine(stations: [Shaking], criteria: Criteria) -> Shaking? {
 
 pub fn Notice.is_warning(self, criteria: Criteria) -> Bool { @forecast >= criteria.alert_threshold }
 
+// Returns whether it arrived, and is a warning under `threshold`, even a late or inadequate one.
+pub fn Notice.has_warned(self, threshold: Intensity) -> Bool {
+  @forecast >= threshold and @delivered is not none
+}
+
 fn Notice.understates(self, shaking: Shaking?, criteria: Criteria) -> Bool {
   recorded = shaking else return false
   allowed = criteria.max_underestimate else return false

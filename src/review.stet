@@ -173,6 +173,6 @@ pub fn Review.doubtful_cities(self, event: Event) -> List<City> {
 pub fn Review.cities_warned_by(self, entry: Entry) -> List<City> {
   @cities.filter_map((key, city) => {
     notice = try entry.revision.notices.get(key)
-    if notice.is_warning(@criteria) and notice.delivered is not none { city } else { none }
+    if notice.has_warned(@criteria.alert_threshold) { city } else { none }
   })
 }

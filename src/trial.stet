@@ -136,7 +136,7 @@ pub fn unmatched_warnings(review: Review, threshold: Intensity) -> List<Unmatche
     for city, _ in review.cities {
       notices = entries.filter_map(entry => entry.revision.notices.get(city))
       if what_if.would_warn(notices, review.criteria, threshold) {
-        is_estimate = not what_if.has_warned(notices, threshold)
+        is_estimate = not notices.any(notice => notice.has_warned(threshold))
         warnings.push(UnmatchedWarning { city, is_estimate })
       }
     }

@@ -82,10 +82,5 @@ pub proof fn only_estimates_depend_on_the_delay(
 
 // Returns whether any of these notices would have reached their city as a warning.
 pub fn would_warn(notices: [Notice], criteria: Criteria, threshold: Intensity) -> Bool {
-  has_warned(with_unsent_delivered(notices, criteria, 0s), threshold)
-}
-
-// Returns whether one of them really arrived, and would have been a warning.
-pub fn has_warned(notices: [Notice], threshold: Intensity) -> Bool {
-  notices.any(notice => notice.forecast >= threshold and notice.delivered is not none)
+  with_unsent_delivered(notices, criteria, 0s).any(notice => notice.has_warned(threshold))
 }

@@ -6,7 +6,8 @@ import ./delays { Cause }
 import ./grading { Evidence, Outcome }
 import ./records { City, CityKey, Earthquake }
 import ./review { Event, Review }
-import ./trial
+import ./unmatched_alerts
+import ./usual_delays { UsualDelays }
 import ./what_if
 
 // Whether the blind zone takes a late or missed city out of the share in time.
@@ -68,7 +69,7 @@ pub fn tried(review: Review, threshold: Intensity) -> List<Finding> {
     if threshold == review.criteria.alert_threshold { result == real }
   }
 
-  usual = trial.usual_delays(review)
+  usual = UsualDelays(review)
   graded = review.events.flat_map(event => tried_in(review, event, threshold, usual))
   prove if threshold == review.criteria.alert_threshold {
     identical(graded, review.events.flat_map(event => recorded_in(review, event)))
@@ -81,14 +82,14 @@ fn tried_in(
   review: Review,
   event: Event,
   threshold: Intensity,
-  usual: Map<CityKey, Span>,
+  usual: UsualDelays,
 ) -> List<Finding> {
   claim if threshold == review.criteria.alert_threshold { result == recorded_in(review, event) }
 
   other = Criteria { ..review.criteria, alert_threshold: threshold }
   review.cities.map((key, city) => {
     real = event.evidence(key, review.criteria)
-    delay = usual.get(key) else review.criteria.default_delivery
+    delay = usual.for_city(key)
     proof unsent_notices_change_nothing(event.earthquake, key, city, real, review.criteria, delay)
     in_earthquake(
       event.earthquake,
@@ -140,7 +141,7 @@ fn excuse(outcome: Outcome, evidence: Evidence, lacks_onset: Bool, criteria: Cri
 pub fn in_unmatched_alerts(review: Review, threshold: Intensity) -> List<Finding> {
   claim every one in result { one.is_unmatched and one.cause is none }
 
-  trial.unmatched_warnings(review, threshold).map(warning => Finding {
+  unmatched_alerts.warnings(review, threshold).map(warning => Finding {
     city: warning.city,
     people: review.cities[warning.city].population,
     outcome: :unverified,

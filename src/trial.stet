@@ -2,8 +2,10 @@
 import ./criteria { Intensity, Span }
 import ./grading { Outcome }
 import ./records { City, CityKey }
-import ./review { Entry, Event, Review }
+import ./review { Event, Review }
 import ./tally { Tally }
+import ./unmatched_alerts
+import ./usual_delays { UsualDelays }
 import ./what_if { Replay }
 
 // An outcome that would have changed, or that only stays the same by an estimate.
@@ -46,10 +48,10 @@ pub fn Trial.new(review: Review, threshold: Intensity) -> Trial {
 
   // It lists just the outcomes that would have changed or are estimates, each once and in order.
   claim result.changes == review.events.flat_map(
-    event => changes_in(event, review.cities.keys(), review, usual_delays(review), threshold)
+    event => changes_in(event, review.cities.keys(), review, UsualDelays(review).medians, threshold)
   )
 
-  delays = usual_delays(review)
+  usual = UsualDelays(review)
   var trial = Trial {
     threshold,
     changes: [],
@@ -62,7 +64,7 @@ pub fn Trial.new(review: Review, threshold: Intensity) -> Trial {
     invariant trial.actual.all_people() == done * population(review.cities.values())
 
     invariant trial.changes == review.events[..done].flat_map(
-      earlier => changes_in(earlier, review.cities.keys(), review, delays, threshold)
+      earlier => changes_in(earlier, review.cities.keys(), review, usual.medians, threshold)
     )
 
     spec earlier_changes = trial.changes
@@ -75,14 +77,13 @@ pub fn Trial.new(review: Review, threshold: Intensity) -> Trial {
 
       invariant trial.changes
         == earlier_changes
-          + changes_in(event, review.cities.keys()[..counted], review, delays, threshold)
+          + changes_in(event, review.cities.keys()[..counted], review, usual.medians, threshold)
 
       prove review.cities.keys()[counted] == key and review.cities.get(key) == city
       spec counted += 1
       evidence = event.evidence(key, review.criteria)
       actual = evidence.outcome(review.criteria)
-      delay = delays.get(key) else review.criteria.default_delivery
-      replay = what_if.replay(evidence, review.criteria, threshold, delay)
+      replay = what_if.replay(evidence, review.criteria, threshold, usual.for_city(key))
       trial.add(event.earthquake.id, city, actual, replay)
     }
   }
@@ -116,7 +117,7 @@ fn starting_totals(review: Review, threshold: Intensity) -> TrialTotals {
   claim result.all_people() == 0
   claim every outcome: Outcome { result.people(outcome) == 0 }
 
-  warnings = unmatched_warnings(review, threshold)
+  warnings = unmatched_alerts.warnings(review, threshold)
   var unmatched = Tally {}
   for warning in warnings { unmatched.add_city(review.cities[warning.city].population) }
 
@@ -124,43 +125,6 @@ fn starting_totals(review: Review, threshold: Intensity) -> TrialTotals {
     by_outcome: Map.of(Outcome.all, outcome => (outcome, Tally {})),
     unmatched,
     is_unmatched_estimate: warnings.any(warning => warning.is_estimate),
-  }
-}
-
-pub data UnmatchedWarning { city: CityKey, is_estimate: Bool }
-
-// Returns one for each city that each alert would have warned of no known earthquake.
-pub fn unmatched_warnings(review: Review, threshold: Intensity) -> List<UnmatchedWarning> {
-  var warnings = List<UnmatchedWarning>()
-  for _, entries in review.unmatched.group_by(entry => entry.id.alert) {
-    for city, _ in review.cities {
-      notices = entries.filter_map(entry => entry.revision.notices.get(city))
-      if what_if.would_warn(notices, review.criteria, threshold) {
-        is_estimate = not notices.any(notice => notice.has_warned(threshold))
-        warnings.push(UnmatchedWarning { city, is_estimate })
-      }
-    }
-  }
-
-  warnings
-}
-
-// Returns the median delivery delay of each city that has any, or the slower of the middle two.
-pub fn usual_delays(review: Review) -> Map<CityKey, Span> {
-  var recorded = Map<CityKey, List<Span>>()
-  for event in review.events { collect_delays(event.entries, edit recorded) }
-  collect_delays(review.unmatched, edit recorded)
-
-  var medians = Map<CityKey, Span>()
-  for key, delays in recorded { medians[key] = delays.sorted()[delays.size / 2] }
-  medians
-}
-
-fn collect_delays(entries: [Entry], edit recorded: Map<CityKey, List<Span>>) {
-  for entry in entries {
-    for key, notice in entry.revision.notices {
-      if notice.delivered is some(at) { recorded.get_or_insert(key, []).push(at - notice.issued) }
-    }
   }
 }
 

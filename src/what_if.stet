@@ -1,4 +1,5 @@
-// Works out how another alert threshold would have changed the results.
+// Works out what another alert threshold would have done for one city. Both `what-if` and
+// `verdict` go by these rules.
 import ./criteria { Criteria, Intensity, Span }
 import ./grading { Evidence, Notice, Outcome }
 

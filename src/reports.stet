@@ -12,13 +12,14 @@ import ./review { Entry, Event, Review }
 import ./tally { Tally }
 import ./trial { Change, Trial }
 
-table describe(cause: Cause) -> Str {
+table cause_label(cause: Cause?) -> Str {
   :no_forecast                      => "no forecast"
   :underestimated                   => "underestimated"
   :slow_detection                   => "slow detection"
   :slow_delivery                    => "slow delivery"
   :not_delivered                    => "not delivered"
   :slow_detection_and_not_delivered => "slow detection and not delivered"
+  none                              => "-"
 }
 
 const unmatched_heading = "Revisions that match no earthquake"
@@ -27,8 +28,13 @@ fn heading(event: Event) -> Text {
   line("Earthquake {event.earthquake.id}, {utc(event.earthquake.source.origin)}")
 }
 
-fn label(entry: Entry) -> Text { "{entry.id.alert}/{entry.id.number}" }
-fn notice_label(notice: Notice) -> Text { "{notice.alert}/{notice.revision}" }
+fn revision_label(alert: Str, number: Int) -> Text { "{alert}/{number}" }
+
+const estimate_mark = "(estimated)"
+
+fn marked(text: Str, is_estimate: Bool) -> Text {
+  if is_estimate { "{text} {estimate_mark}" } else { text }
+}
 
 // Returns each earthquake's card, and then the revisions that match no earthquake.
 pub fn report(review: Review) -> Text {
@@ -72,11 +78,11 @@ fn grade_row(grade: Grade) -> List<Text> {
     Int(grade.city.population).with_commas(),
     level(grade.shaking?.peak),
     grade.outcome.name,
-    if grade.first_warning is some(warning) { notice_label(warning) } else { "-" },
+    grade.first_warning.map(warning => revision_label(warning.alert, warning.revision)) else "-",
     seconds(grade.lead),
     seconds(grade.delays?.detection),
     seconds(grade.delays?.delivery),
-    if grade.cause is some(cause) { describe(cause) } else { "-" },
+    cause_label(grade.cause),
   ]
 }
 
@@ -93,10 +99,11 @@ fn tally_row(title: Str, tally: Tally) -> List<Text> {
 }
 
 fn revision_doubt(entry: Entry) -> Text {
+  label = revision_label(entry.id.alert, entry.id.number)
   if entry.candidates.is_empty() {
-    line("Check {label(entry)}: its own estimate fits no earthquake, so it follows its alert.")
+    line("Check {label}: its own estimate fits no earthquake, so it follows its alert.")
   } else {
-    line("Check {label(entry)}: its estimate fits {entry.candidates.join(" and ")}.")
+    line("Check {label}: its estimate fits {entry.candidates.join(" and ")}.")
   }
 }
 
@@ -107,9 +114,10 @@ fn city_doubt(city: City) -> Text {
 fn unmatched_table(review: Review) -> Text {
   var rows = List<List<Text>>()
   for entry in review.unmatched {
+    label = revision_label(entry.id.alert, entry.id.number)
     warned = review.cities_warned_by(entry).map(city => city.name)
     issued = utc(entry.revision.estimate.issued)
-    rows.push([label(entry), issued, if warned.is_empty() { "-" } else { warned.join("; ") }])
+    rows.push([label, issued, if warned.is_empty() { "-" } else { warned.join("; ") }])
   }
 
   columns([("Revision", :left), ("Issued", :left), ("Cities warned (unverified)", :left)], rows)
@@ -172,14 +180,14 @@ fn comparison_table(rows: [Comparison], origin: Moment) -> Text {
 
 fn comparison_row(row: Comparison, origin: Moment) -> List<Text> {
   [
-    notice_label(row.notice),
+    revision_label(row.notice.alert, row.notice.revision),
     level(row.notice.forecast),
     level(row.error),
     seconds(row.notice.issued - origin),
     seconds(row.notice.delivered.map(at => at - origin)),
     seconds(row.lead),
     row.outcome.name,
-    if row.cause is some(cause) { describe(cause) } else { "-" },
+    cause_label(row.cause),
   ]
 }
 
@@ -192,7 +200,12 @@ fn notice_table(notices: [Notice]) -> Text {
 }
 
 fn notice_row(notice: Notice) -> List<Text> {
-  [notice_label(notice), level(notice.forecast), utc(notice.issued), utc(notice.delivered)]
+  [
+    revision_label(notice.alert, notice.revision),
+    level(notice.forecast),
+    utc(notice.issued),
+    utc(notice.delivered),
+  ]
 }
 
 // Returns the outcomes that another threshold would have changed, and the totals either way.
@@ -223,13 +236,12 @@ fn change_table(changes: [Change]) -> Text {
 }
 
 fn change_row(change: Change) -> List<Text> {
-  caveat = if change.replay.is_estimate { " (estimated)" } else { "" }
   [
     change.earthquake,
     change.city.name,
     Int(change.city.population).with_commas(),
     change.actual.name,
-    "{change.replay.outcome.name}{caveat}",
+    marked(change.replay.outcome.name, change.replay.is_estimate),
   ]
 }
 
@@ -242,7 +254,7 @@ fn totals_table(trial: Trial) -> Text {
     )
   )
   var unmatched = totals_row("unmatched alerts", trial.actual.unmatched, trial.tried.unmatched)
-  if trial.tried.is_unmatched_estimate { unmatched.push("(estimated)") }
+  if trial.tried.is_unmatched_estimate { unmatched.push(estimate_mark) }
   rows.push(unmatched)
   columns(
     [
@@ -324,7 +336,7 @@ fn outcome_table(totals: VerdictTotals) -> Text {
 }
 
 fn cause_table(totals: VerdictTotals) -> Text {
-  tallies("Cause", totals.by_cause.map((cause, tally) => tally_row(describe(cause), tally)))
+  tallies("Cause", totals.by_cause.map((cause, tally) => tally_row(cause_label(cause), tally)))
 }
 
 fn city_table(rows: [CityRow]) -> Text {
@@ -365,11 +377,10 @@ fn threshold_table(rows: [ThresholdRow]) -> Text {
 }
 
 fn threshold_row(row: ThresholdRow) -> List<Text> {
-  caveat = if row.is_estimate { " (estimated)" } else { "" }
   [
     level(row.threshold),
     percent(row.judgment.in_time.recorded),
     percent(row.judgment.false_alarms.recorded),
-    "{row.judgment.verdict.name}{caveat}",
+    marked(row.judgment.verdict.name, row.is_estimate),
   ]
 }

@@ -1,5 +1,5 @@
 // Compares the library with a plain model of NOTES.md, on closely spaced earthquakes. Unlike the
-// one in model.tests, this model works out for itself which earthquake each revision was about.
+// one in small_model.tests, it works out for itself which earthquake each revision was about.
 import ./assessment { Assessment }
 import ./card { Card }
 import ./criteria { Level, Percent, Targets, Tenths }

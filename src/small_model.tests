@@ -1,5 +1,6 @@
-// Compares the whole library with a plain model, on generated records. The model counts in whole
-// seconds, and is told which earthquake each revision was about.
+// A small model of just the outcomes, under fixed criteria, and the tests that compare the library
+// with it. It's told which earthquake each revision was about, and its records are the tests' own
+// parameters, so a failure shrinks to a few rows. It shares no rule with the full model.
 import ./card { Card }
 import ./criteria { Criteria, Level }
 import ./helpers { at, shook, usual }
@@ -7,6 +8,7 @@ import ./matching { Estimate, Longitude, Source }
 import ./records { Records, RevisionId }
 import ./review { Review }
 import ./trial { Trial }
+import ./worlds { Alert, Strength, Town }
 
 // The earthquakes begin together, far apart.
 table Quake | longitude: Longitude {
@@ -14,14 +16,7 @@ table Quake | longitude: Longitude {
   west      | -103.0
 }
 
-table Town | population: u32 {
-  big      | 1000
-  small    | 1
-}
-
-type Alert = a | b
 type Second = Int where 0 <= it <= 6
-type Strength = Int where 3 <= it <= 6
 
 data Sent {
   alert: Alert,

@@ -1,4 +1,5 @@
 import ./helpers { doublet, notice, send, shook, usual }
+import ./worlds { World, strong, worlds }
 
 test "a city that two alerts warned is counted once" {
   var records = doublet()
@@ -62,4 +63,18 @@ test "a weak station's onset can't verify a warning" {
 
 test "a weak station's onset can't make a warning late" {
   expect outcome_with([shook(7, 60s), shook(2, 10s)]) == :timely
+}
+
+test "a city that shook strongly is graded the same without its weak stations" (seed: Int) {
+  for world in worlds(seed) {
+    review = world.review()
+    strong_only = World { ..world, stations: world.stations.filter(one => one.peak >= strong) }
+    other = strong_only.review()
+    for index, event in review.events {
+      grades = Card(review, event).grades
+      for town, grade in Card(other, other.events[index]).grades {
+        if grade.shaking is not none { expect grades[town] == grade }
+      }
+    }
+  }
 }

@@ -1,6 +1,7 @@
 import ./criteria { Level }
 import ./helpers { coast, doublet, notice, send, shook, usual }
 import ./records { Records, city_key }
+import ./worlds { Rules, World, worlds }
 
 test "empty records" {
   expect report(Review(Records.new(), usual)) == "No earthquakes are listed.\n"
@@ -66,4 +67,15 @@ test "explain gives each lost revision the cause that it would have had alone" {
   text = explain(Review(records, usual), city_key("Puebla"))
   expect row(text, "A/1") == "A/1 5 -1 25 s - - missed not delivered"
   expect row(text, "A/2") == "A/2 5 -1 26 s - - missed slow detection and not delivered"
+}
+
+test "unmatched alerts are marked just when the recorded deliveries don't give their count" (
+  seed: Int,
+) {
+  for world in worlds(seed) {
+    review = world.review()
+    recorded = World { ..world, rules: Rules { ..world.rules, threshold: 3 } }.review()
+    is_certain = Trial(review, 3).tried.unmatched == Trial(recorded, 3).actual.unmatched
+    expect what_if(review, 3).ends_with("(estimated)\n") == not is_certain
+  }
 }

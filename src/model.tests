@@ -1,5 +1,7 @@
-// Compares the library with a plain model of NOTES.md, on closely spaced earthquakes. Unlike the
-// one in small_model.tests, it works out for itself which earthquake each revision was about.
+// The full model: a slow, plain version of the rules in README.md and NOTES.md, from matching to
+// the verdict, for the archives that worlds.tests generates. It uses none of the library's logic.
+// The model comes first, and then the tests that compare the library with it. small_model.tests
+// has a second model, of just the outcomes.
 import ./assessment { Assessment }
 import ./card { Card }
 import ./criteria { Level, Percent, Targets, Tenths }
@@ -12,7 +14,9 @@ import ./reports
 import ./review { Entry }
 import ./tally { Tally }
 import ./trial { Trial }
-import ./worlds { Alert, Quake, Rules, Sent, Start, Town, World, meters_per_step, strong, worlds }
+import ./worlds { Alert, Quake, Sent, Start, Town, World, meters_per_step, strong, worlds }
+
+// Matching.
 
 fn World.start(self, quake: Quake) -> Start { @starts[Int(quake)] }
 fn World.catalog(self) -> List<Quake> { Quake.all.sorted_by(quake => @start(quake).origin) }
@@ -62,40 +66,7 @@ fn World.filed_under(self, quake: Quake?) -> List<Sent> {
     .sorted_by(sent => (sent.issued, Int(sent.alert), sent.number))
 }
 
-fn World.listing(self, quake: Quake?) -> List<Text> {
-  @filed_under(quake)
-    .map(sent => "{sent.alert}{sent.number} fits {@fitting(sent).map(q => q.name).join(" ")}")
-}
-
-fn listing(entries: [Entry]) -> List<Text> {
-  entries.map(entry => "{entry.id.alert}{entry.id.number} fits {entry.candidates.join(" ")}")
-}
-
-fn World.expect_filing(self) {
-  review = @review()
-  expect listing(review.unmatched) == @listing(none)
-  expect review.events.size == Quake.all.size
-  for index, quake in @catalog() {
-    event = review.events[index]
-    expect event.earthquake.id == quake.name
-    expect listing(event.entries) == @listing(quake)
-
-    doubtful = @filed_under(quake).filter(sent => @fitting(sent) != [quake])
-    expect event.doubtful_entries().map(entry => entry.id.number)
-      == doubtful.map(sent => sent.number)
-  }
-}
-
-test "revisions are filed as the model files them" (seed: Int) {
-  for world in worlds(seed) { world.expect_filing() }
-}
-
-test "revisions about 120 seconds apart are filed as the model files them" (seed: Int) {
-  for world in worlds(seed) {
-    sent = world.sent.map(one => Sent { ..one, issued: one.issued + one.number % 2 * 120 })
-    World { ..world, sent }.expect_filing()
-  }
-}
+// Grading.
 
 data Message { issued: Int, strength: Int, arrived: Int? }
 
@@ -158,32 +129,7 @@ fn World.cause(self, case: Case) -> Cause? {
   }
 }
 
-fn between(from: Int?, to: Int?) -> Duration? { ((try to) - (try from)) * 1s }
-
-test "every column of every card matches the model" (seed: Int) {
-  for world in worlds(seed) {
-    review = world.review()
-    for index, quake in world.catalog() {
-      grades = Card(review, review.events[index]).grades
-      for town in Town.all {
-        grade = grades[Int(town)]
-        case = world.case(quake, town)
-        adequate = world.adequate(case, world.rules.threshold)
-        issued = adequate.map(message => message.issued).min()
-        arrived = adequate.filter_map(message => message.arrived).min()
-        is_strong = case.peak is some(peak) and peak >= strong
-
-        expect grade.outcome == world.outcome(case, world.rules.threshold)
-        expect grade.cause == world.cause(case)
-        expect grade.shaking?.peak == case.peak.map(peak => Level(peak))
-        expect grade.first_warning?.delivered == arrived.map(second => at(second * 1s))
-        expect grade.delays?.detection == between(world.start(quake).origin, issued)
-        expect grade.delays?.delivery == between(issued, arrived)
-        expect grade.lead == if is_strong { between(arrived, case.onset) } else { none }
-      }
-    }
-  }
-}
+// The "Check" lines.
 
 fn World.revision_checks(self, revisions: [Sent]) -> List<Text> {
   revisions.filter_map(sent => {
@@ -204,91 +150,11 @@ fn World.town_checks(self, quake: Quake, towns: [Town]) -> List<Text> {
     .map(town => "Check {town}: a station that shook strongly has no onset.")
 }
 
-// Returns the "Check" lines under each earthquake's heading.
-fn checks(text: Str) -> List<List<Text>> {
-  var found = List<List<Text>>()
-  for line in text.lines() {
-    if line.starts_with("Earthquake ") { found.push([]) }
-    if line.starts_with("Check ") { found[found.size - 1].push(line) }
-  }
-
-  found
-}
-
-test "the report has just the model's doubts, in order" (seed: Int) {
-  set_time_limit(120s)
-  for world in worlds(seed) {
-    expect checks(reports.report(world.review())) == world.catalog().map(
-      quake => world.revision_checks(world.filed_under(quake)) + world.town_checks(quake, Town.all)
-    )
-  }
-}
-
-test "the verdict counts just the revisions that the report doubts" (seed: Int, targets: Targets) {
-  set_time_limit(120s)
-  for world in worlds(seed) {
-    review = world.review()
-
-    // A revision's label has a slash, and no town's name does.
-    count = checks(reports.report(review)).sum(lines => lines.count(line => line.has('/')))
-    expected = match count {
-      0 => ""
-      1 => "Check the report: 1 revision may be filed under the wrong earthquake."
-      else => "Check the report: {count} revisions may be filed under the wrong earthquake."
-    }
-
-    text = reports.verdict(Assessment(review, targets, [3]))
-    expect text.lines()[1] == expected
-    expect text.count("Check") == min(count, 1)
-  }
-}
-
 fn World.forecasting(self, quake: Quake?, town: Town) -> List<Sent> {
   @filed_under(quake).filter(sent => sent.forecasts.any(one => one.town == town))
 }
 
-// Returns the word at `position` in each line that has one of these beginnings.
-fn words_at(text: Str, position: Int, starts: [Str]) -> List<Text> {
-  text.lines()
-    .filter(line => starts.any(start => line.starts_with(start)))
-    .filter_map(line => "{try line.words().get(position)}")
-}
-
-test "explain has every revision for its city, and the report's outcomes and doubts" (seed: Int) {
-  set_time_limit(120s)
-  for world in worlds(seed) {
-    review = world.review()
-    report = reports.report(review)
-    for town in Town.all {
-      text = reports.explain(review, city_key(town.name))
-      expect words_at(text, 1, ["Outcome:"])
-        == words_at(report, 3, [town.name]).map(outcome => "{outcome}.")
-      expect checks(text) == world.catalog().map(
-        quake => world.revision_checks(world.forecasting(quake, town))
-          + world.town_checks(quake, [town])
-      )
-
-      unmatched = world.forecasting(none, town)
-      listed = world.catalog().flat_map(quake => world.forecasting(quake, town)) + unmatched
-      expect words_at(text, 0, ["a/", "b/"]) == listed.map(sent => "{sent.alert}/{sent.number}")
-      expect text.contains("Revisions that match no earthquake") == not unmatched.is_empty()
-    }
-  }
-}
-
-test "a city that shook strongly is graded the same without its weak stations" (seed: Int) {
-  for world in worlds(seed) {
-    review = world.review()
-    strong_only = World { ..world, stations: world.stations.filter(one => one.peak >= strong) }
-    other = strong_only.review()
-    for index, event in review.events {
-      grades = Card(review, event).grades
-      for town, grade in Card(other, other.events[index]).grades {
-        if grade.shaking is not none { expect grades[town] == grade }
-      }
-    }
-  }
-}
+// Other thresholds.
 
 fn World.usual_delay(self, town: Town) -> Int {
   delays = messages(@sent, town).filter_map(one => one.arrived.map(second => second - one.issued))
@@ -322,10 +188,6 @@ fn World.warned_of_nothing(self, threshold: Int) -> List<Town> {
   towns
 }
 
-fn tally(towns: [Town]) -> Tally {
-  Tally { cities: towns.size, people: towns.sum(town => Int(town.population)) }
-}
-
 data Retried { quake: Quake, town: Town, actual: Outcome, tried: Outcome, is_estimate: Bool }
 
 fn World.outcome_after(self, case: Case, delay: Int, threshold: Int) -> Outcome {
@@ -346,45 +208,7 @@ fn World.retried(self, threshold: Int) -> List<Retried> {
   }))
 }
 
-test "a lower, equal or higher threshold does what the model says" (seed: Int) {
-  set_time_limit(120s)
-  for world in worlds(seed) {
-    review = world.review()
-    for threshold in 3..=7 {
-      trial = Trial(review, Level(threshold))
-      rows = world.retried(threshold)
-      changed = rows.filter(row => row.tried != row.actual or row.is_estimate)
-      expect trial.changes.size == changed.size
-      for index, row in changed {
-        change = trial.changes[index]
-        expect change.earthquake == row.quake.name and change.city.name == row.town.name
-        expect change.actual == row.actual and change.replay.outcome == row.tried
-        expect change.replay.is_estimate == row.is_estimate
-      }
-
-      for outcome in Outcome.all {
-        expect trial.actual.by_outcome[outcome]
-          == tally(rows.filter(row => row.actual == outcome).map(row => row.town))
-        expect trial.tried.by_outcome[outcome]
-          == tally(rows.filter(row => row.tried == outcome).map(row => row.town))
-      }
-
-      expect trial.actual.unmatched == tally(world.warned_of_nothing(world.rules.threshold))
-      expect trial.tried.unmatched == tally(world.warned_of_nothing(threshold))
-    }
-  }
-}
-
-test "unmatched alerts are marked just when the recorded deliveries don't give their count" (
-  seed: Int,
-) {
-  for world in worlds(seed) {
-    review = world.review()
-    recorded = World { ..world, rules: Rules { ..world.rules, threshold: 3 } }.review()
-    is_certain = Trial(review, 3).tried.unmatched == Trial(recorded, 3).actual.unmatched
-    expect reports.what_if(review, 3).ends_with("(estimated)\n") == not is_certain
-  }
-}
+// The verdict.
 
 // One town in one earthquake, or in one unmatched alert.
 data Counted {
@@ -482,6 +306,171 @@ fn model_judgment(all: [Counted], targets: Targets, weight: fn(Town) -> Int) -> 
   both = [in_time.verdict, false_alarms.verdict]
   verdict = [Verdict.failed, :undecided].first_where(worst => both.has(worst)) else :met
   Judgment { in_time, false_alarms, verdict }
+}
+
+// The model ends here. The rest compares the library with it, in the same order.
+
+fn World.listing(self, quake: Quake?) -> List<Text> {
+  @filed_under(quake)
+    .map(sent => "{sent.alert}{sent.number} fits {@fitting(sent).map(q => q.name).join(" ")}")
+}
+
+fn listing(entries: [Entry]) -> List<Text> {
+  entries.map(entry => "{entry.id.alert}{entry.id.number} fits {entry.candidates.join(" ")}")
+}
+
+fn World.expect_filing(self) {
+  review = @review()
+  expect listing(review.unmatched) == @listing(none)
+  expect review.events.size == Quake.all.size
+  for index, quake in @catalog() {
+    event = review.events[index]
+    expect event.earthquake.id == quake.name
+    expect listing(event.entries) == @listing(quake)
+
+    doubtful = @filed_under(quake).filter(sent => @fitting(sent) != [quake])
+    expect event.doubtful_entries().map(entry => entry.id.number)
+      == doubtful.map(sent => sent.number)
+  }
+}
+
+test "revisions are filed as the model files them" (seed: Int) {
+  for world in worlds(seed) { world.expect_filing() }
+}
+
+test "revisions about 120 seconds apart are filed as the model files them" (seed: Int) {
+  for world in worlds(seed) {
+    sent = world.sent.map(one => Sent { ..one, issued: one.issued + one.number % 2 * 120 })
+    World { ..world, sent }.expect_filing()
+  }
+}
+
+fn between(from: Int?, to: Int?) -> Duration? { ((try to) - (try from)) * 1s }
+
+test "every column of every card matches the model" (seed: Int) {
+  for world in worlds(seed) {
+    review = world.review()
+    for index, quake in world.catalog() {
+      grades = Card(review, review.events[index]).grades
+      for town in Town.all {
+        grade = grades[Int(town)]
+        case = world.case(quake, town)
+        adequate = world.adequate(case, world.rules.threshold)
+        issued = adequate.map(message => message.issued).min()
+        arrived = adequate.filter_map(message => message.arrived).min()
+        is_strong = case.peak is some(peak) and peak >= strong
+
+        expect grade.outcome == world.outcome(case, world.rules.threshold)
+        expect grade.cause == world.cause(case)
+        expect grade.shaking?.peak == case.peak.map(peak => Level(peak))
+        expect grade.first_warning?.delivered == arrived.map(second => at(second * 1s))
+        expect grade.delays?.detection == between(world.start(quake).origin, issued)
+        expect grade.delays?.delivery == between(issued, arrived)
+        expect grade.lead == if is_strong { between(arrived, case.onset) } else { none }
+      }
+    }
+  }
+}
+
+// Returns the "Check" lines under each earthquake's heading.
+fn checks(text: Str) -> List<List<Text>> {
+  var found = List<List<Text>>()
+  for line in text.lines() {
+    if line.starts_with("Earthquake ") { found.push([]) }
+    if line.starts_with("Check ") { found[found.size - 1].push(line) }
+  }
+
+  found
+}
+
+test "the report has just the model's doubts, in order" (seed: Int) {
+  set_time_limit(120s)
+  for world in worlds(seed) {
+    expect checks(reports.report(world.review())) == world.catalog().map(
+      quake => world.revision_checks(world.filed_under(quake)) + world.town_checks(quake, Town.all)
+    )
+  }
+}
+
+test "the verdict counts just the revisions that the report doubts" (seed: Int, targets: Targets) {
+  set_time_limit(120s)
+  for world in worlds(seed) {
+    review = world.review()
+
+    // A revision's label has a slash, and no town's name does.
+    count = checks(reports.report(review)).sum(lines => lines.count(line => line.has('/')))
+    expected = match count {
+      0 => ""
+      1 => "Check the report: 1 revision may be filed under the wrong earthquake."
+      else => "Check the report: {count} revisions may be filed under the wrong earthquake."
+    }
+
+    text = reports.verdict(Assessment(review, targets, [3]))
+    expect text.lines()[1] == expected
+    expect text.count("Check") == min(count, 1)
+  }
+}
+
+// Returns the word at `position` in each line that has one of these beginnings.
+fn words_at(text: Str, position: Int, starts: [Str]) -> List<Text> {
+  text.lines()
+    .filter(line => starts.any(start => line.starts_with(start)))
+    .filter_map(line => "{try line.words().get(position)}")
+}
+
+test "explain has every revision for its city, and the report's outcomes and doubts" (seed: Int) {
+  set_time_limit(120s)
+  for world in worlds(seed) {
+    review = world.review()
+    report = reports.report(review)
+    for town in Town.all {
+      text = reports.explain(review, city_key(town.name))
+      expect words_at(text, 1, ["Outcome:"])
+        == words_at(report, 3, [town.name]).map(outcome => "{outcome}.")
+      expect checks(text) == world.catalog().map(
+        quake => world.revision_checks(world.forecasting(quake, town))
+          + world.town_checks(quake, [town])
+      )
+
+      unmatched = world.forecasting(none, town)
+      listed = world.catalog().flat_map(quake => world.forecasting(quake, town)) + unmatched
+      expect words_at(text, 0, ["a/", "b/"]) == listed.map(sent => "{sent.alert}/{sent.number}")
+      expect text.contains("Revisions that match no earthquake") == not unmatched.is_empty()
+    }
+  }
+}
+
+fn tally(towns: [Town]) -> Tally {
+  Tally { cities: towns.size, people: towns.sum(town => Int(town.population)) }
+}
+
+test "a lower, equal or higher threshold does what the model says" (seed: Int) {
+  set_time_limit(120s)
+  for world in worlds(seed) {
+    review = world.review()
+    for threshold in 3..=7 {
+      trial = Trial(review, Level(threshold))
+      rows = world.retried(threshold)
+      changed = rows.filter(row => row.tried != row.actual or row.is_estimate)
+      expect trial.changes.size == changed.size
+      for index, row in changed {
+        change = trial.changes[index]
+        expect change.earthquake == row.quake.name and change.city.name == row.town.name
+        expect change.actual == row.actual and change.replay.outcome == row.tried
+        expect change.replay.is_estimate == row.is_estimate
+      }
+
+      for outcome in Outcome.all {
+        expect trial.actual.by_outcome[outcome]
+          == tally(rows.filter(row => row.actual == outcome).map(row => row.town))
+        expect trial.tried.by_outcome[outcome]
+          == tally(rows.filter(row => row.tried == outcome).map(row => row.town))
+      }
+
+      expect trial.actual.unmatched == tally(world.warned_of_nothing(world.rules.threshold))
+      expect trial.tried.unmatched == tally(world.warned_of_nothing(threshold))
+    }
+  }
 }
 
 test "the network's verdict matches the model, under every threshold" (

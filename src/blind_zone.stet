@@ -2,10 +2,9 @@
 import ./criteria { Criteria, Targets }
 import ./findings { Finding }
 import ./judgment { Judgment }
-import ./more_data { is_no_less, people_grow, percent_grows }
 import ./records { City, CityKey }
 import ./review { Event, Review }
-import ./shares
+import ./shares { is_no_less, people_grow, percent_grows }
 
 pub proof fn excuses_follow_the_stations(
   event: Event,

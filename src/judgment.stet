@@ -1,7 +1,7 @@
 // Judges the shares against their targets.
 import ./criteria { Percent, Targets }
 import ./findings { Finding }
-import ./shares { Share, Shares }
+import ./shares { Share, Shares, percent_grows }
 
 pub type Verdict = met | undecided | failed
 
@@ -76,6 +76,28 @@ table overall(in_time: Verdict, false_alarms: Verdict) -> Verdict {
   _       | :failed => :failed
   :met    | :met    => :met
   _       | _       => :undecided
+}
+
+// In every judgment, each recorded share is within its range. A target is met if the worse end of
+// the range satisfies it, and failed if the better end doesn't.
+pub proof fn the_shown_range_decides(found: [Finding], targets: Targets) {
+  require Judgment(found, targets) returns _
+
+  spec timely = Judgment(found, targets).in_time
+  spec unneeded = Judgment(found, targets).false_alarms
+
+  claim (timely.lowest else 100) <= (timely.recorded else 100) <= (timely.highest else 100)
+  claim (timely.verdict is :met) == ((timely.lowest else 100) >= targets.min_timely)
+  claim (timely.verdict is :failed) == ((timely.highest else 100) < targets.min_timely)
+
+  claim (unneeded.lowest else 0) <= (unneeded.recorded else 0) <= (unneeded.highest else 0)
+  claim (unneeded.verdict is :met) == ((unneeded.highest else 0) <= targets.max_false_alarms)
+  claim (unneeded.verdict is :failed) == ((unneeded.lowest else 0) > targets.max_false_alarms)
+
+  percent_grows(shares.in_time(found).lowest, shares.in_time(found).recorded)
+  percent_grows(shares.in_time(found).recorded, shares.in_time(found).highest)
+  percent_grows(shares.false_alarms(found).lowest, shares.false_alarms(found).recorded)
+  percent_grows(shares.false_alarms(found).recorded, shares.false_alarms(found).highest)
 }
 
 // The rest is only for the claims. A share out of nobody is both at least and at most any target.

@@ -2,10 +2,10 @@
 import ./criteria { Criteria, Percent, Targets }
 import ./findings { Finding }
 import ./grading { Shaking }
-import ./judgment { Judgment, Score, Verdict }
+import ./judgment { Judgment, Score, the_shown_range_decides }
 import ./records { City, CityKey, Earthquake }
 import ./review { Event, Review }
-import ./shares { Share, Shares, people_where }
+import ./shares { is_no_less, people_grow, people_where, percent_grows }
 
 // The two reviews differ only in their stations.
 pub proof fn more_data_only_narrows(before: Review, after: Review, targets: Targets) {
@@ -141,24 +141,6 @@ proof fn events_narrow(before: Review, after: Review, was: [Event], now: [Event]
   }
 }
 
-pub proof fn people_grow(fewer: [Finding], more: [Finding], is_counted: fn(Finding) -> Bool) {
-  require fewer.size == more.size
-  require every at, one in fewer {
-    more[at].people == one.people and (is_counted(more[at]) or not is_counted(one))
-  }
-
-  claim 0 <= people_where(fewer, is_counted) <= people_where(more, is_counted)
-
-  if fewer.size > 0 {
-    people_grow(fewer[..fewer.size - 1], more[..fewer.size - 1], is_counted)
-  }
-}
-
-// A share is no less if its part grows and the rest shrinks.
-pub spec fn is_no_less(more: Share, less: Share) -> Bool {
-  less.part <= more.part and more.whole - more.part <= less.whole - less.part
-}
-
 proof fn in_time_narrows(before: [Finding], after: [Finding]) {
   require all_narrow(after, before)
   require shares.in_time(before) returns _, shares.in_time(after) returns _
@@ -206,34 +188,6 @@ proof fn false_alarm_bounds(found: [Finding]) {
 
   claim shares.false_alarms(found).lowest.part == people_where(found, is_surely_false)
   claim shares.false_alarms(found).highest.part == people_where(found, may_be_false)
-}
-
-pub proof fn percent_grows(less: Share, more: Share) {
-  require is_no_less(more, less)
-
-  claim (less.percent(:floor) else 100) <= (more.percent(:floor) else 100)
-  claim (less.percent(:ceiling) else 0) <= (more.percent(:ceiling) else 0)
-}
-
-// A target is met if the worse end of the range satisfies it, and failed if the better end doesn't.
-pub proof fn the_shown_range_decides(found: [Finding], targets: Targets) {
-  require Judgment(found, targets) returns _
-
-  spec timely = Judgment(found, targets).in_time
-  spec unneeded = Judgment(found, targets).false_alarms
-
-  claim (timely.lowest else 100) <= (timely.recorded else 100) <= (timely.highest else 100)
-  claim (timely.verdict is :met) == ((timely.lowest else 100) >= targets.min_timely)
-  claim (timely.verdict is :failed) == ((timely.highest else 100) < targets.min_timely)
-
-  claim (unneeded.lowest else 0) <= (unneeded.recorded else 0) <= (unneeded.highest else 0)
-  claim (unneeded.verdict is :met) == ((unneeded.highest else 0) <= targets.max_false_alarms)
-  claim (unneeded.verdict is :failed) == ((unneeded.lowest else 0) > targets.max_false_alarms)
-
-  percent_grows(shares.in_time(found).lowest, shares.in_time(found).recorded)
-  percent_grows(shares.in_time(found).recorded, shares.in_time(found).highest)
-  percent_grows(shares.false_alarms(found).lowest, shares.false_alarms(found).recorded)
-  percent_grows(shares.false_alarms(found).recorded, shares.false_alarms(found).highest)
 }
 
 proof fn judgment_narrows(before: [Finding], after: [Finding], targets: Targets) {

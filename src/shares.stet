@@ -85,3 +85,30 @@ pub fn Share.percent(self, rounding: Round) -> Percent? {
   if @whole == 0 { return none }
   Tenths(100).mul_div(@part, @whole, rounding) else panic("a share is at most 100%")
 }
+
+// The rest is only for proofs. These hold of any shares, whatever made them differ.
+
+pub proof fn people_grow(fewer: [Finding], more: [Finding], is_counted: fn(Finding) -> Bool) {
+  require fewer.size == more.size
+  require every at, one in fewer {
+    more[at].people == one.people and (is_counted(more[at]) or not is_counted(one))
+  }
+
+  claim 0 <= people_where(fewer, is_counted) <= people_where(more, is_counted)
+
+  if fewer.size > 0 {
+    people_grow(fewer[..fewer.size - 1], more[..fewer.size - 1], is_counted)
+  }
+}
+
+// A share is no less if its part grows and the rest shrinks.
+pub spec fn is_no_less(more: Share, less: Share) -> Bool {
+  less.part <= more.part and more.whole - more.part <= less.whole - less.part
+}
+
+pub proof fn percent_grows(less: Share, more: Share) {
+  require is_no_less(more, less)
+
+  claim (less.percent(:floor) else 100) <= (more.percent(:floor) else 100)
+  claim (less.percent(:ceiling) else 0) <= (more.percent(:ceiling) else 0)
+}

@@ -23,7 +23,8 @@ pub data Criteria {
   default_delivery: Span,  // The delay that a what-if assumes for a city with no deliveries.
   min_timely_percent: Percent? = none,  // Only a verdict needs these two.
   max_false_alarm_percent: Percent? = none,
-  // A verdict excuses a city that shook sooner than this after the origin.
+  // A verdict excuses a late or missed city whose strong shaking began sooner than this after the
+  // origin.
   blind_zone: Span? = none,
 }
 

@@ -53,28 +53,28 @@ fn Leaders.nearest(self, issued: Moment) -> Leader? {
 fn with_followers(
   own: [Match],
   revisions: [Estimate],
-  catalog: [Source],
+  sources: [Source],
   criteria: Criteria,
 ) -> List<Match> {
   proved require own.size == revisions.size
   proved require every at, found in own {
     if found.earthquake is some(index) {
-      index < catalog.size and revisions[at].fits(catalog[index], criteria)
+      index < sources.size and revisions[at].fits(sources[index], criteria)
     } else {
-      every earthquake in catalog { not revisions[at].fits(earthquake, criteria) }
+      every earthquake in sources { not revisions[at].fits(earthquake, criteria) }
     }
   }
 
   claim result.size == own.size
   claim every at, found in own {
     if found.earthquake is none {
-      follows_the_nearest(at, revisions, result, catalog, criteria)
+      follows_the_nearest(at, revisions, result, sources, criteria)
     } else {
       result[at] == found
     }
   }
 
-  leaders = find_leaders(own, revisions, catalog)
+  leaders = find_leaders(own, revisions, sources)
   matches = List.filled_by(own.size, at => {
     if own[at].earthquake is not none { return own[at] }
     leader = leaders.nearest(revisions[at].issued) else return own[at]
@@ -88,18 +88,18 @@ fn with_followers(
   prove every at, found in own {
     if found.earthquake is none and leaders.nearest(revisions[at].issued) is some(leader) {
       matches[at].earthquake == matches[leader.position].earthquake
-        and is_nearest(at, leader.position, revisions, matches, catalog, criteria)
+        and is_nearest(at, leader.position, revisions, matches, sources, criteria)
     }
   }
 
   matches
 }
 
-fn find_leaders(own: [Match], revisions: [Estimate], catalog: [Source]) -> Leaders {
+fn find_leaders(own: [Match], revisions: [Estimate], sources: [Source]) -> Leaders {
   proved require own.size == revisions.size
   proved require every at, found in own {
     if found.earthquake is some(index) {
-      index < catalog.size and catalog[index].origin <= revisions[at].issued
+      index < sources.size and sources[index].origin <= revisions[at].issued
     }
   }
 
@@ -107,7 +107,7 @@ fn find_leaders(own: [Match], revisions: [Estimate], catalog: [Source]) -> Leade
     leader.position < own.size
       and own[leader.position].earthquake is some(index)
       and leader.issued == revisions[leader.position].issued
-      and leader.began == catalog[index].origin
+      and leader.began == sources[index].origin
   }
 
   claim every position, found in own {
@@ -122,7 +122,7 @@ fn find_leaders(own: [Match], revisions: [Estimate], catalog: [Source]) -> Leade
     leaders.push(Leader {
       position,
       issued: revisions[position].issued,
-      began: catalog[index].origin,
+      began: sources[index].origin,
     })
   }
 
@@ -135,17 +135,17 @@ spec fn follows_the_nearest(
   at: Size,
   revisions: [Estimate],
   matches: [Match],
-  catalog: [Source],
+  sources: [Source],
   criteria: Criteria,
 ) -> Bool {
   if matches.get(at)?.earthquake is none {
     return every other in 0..revisions.size {
-      gap_to_follow(at, other, revisions, matches, catalog, criteria) is none
+      gap_to_follow(at, other, revisions, matches, sources, criteria) is none
     }
   }
 
   any leader in 0..revisions.size {
-    is_nearest(at, leader, revisions, matches, catalog, criteria)
+    is_nearest(at, leader, revisions, matches, sources, criteria)
       and matches[at].earthquake == matches[leader].earthquake
   }
 }
@@ -155,12 +155,12 @@ spec fn is_nearest(
   leader: Int,
   revisions: [Estimate],
   matches: [Match],
-  catalog: [Source],
+  sources: [Source],
   criteria: Criteria,
 ) -> Bool {
-  gap_to_follow(at, leader, revisions, matches, catalog, criteria) is some(least)
+  gap_to_follow(at, leader, revisions, matches, sources, criteria) is some(least)
     and every other in 0..revisions.size {
-      if gap_to_follow(at, other, revisions, matches, catalog, criteria) is some(gap) {
+      if gap_to_follow(at, other, revisions, matches, sources, criteria) is some(gap) {
         least < gap or (least == gap and leader <= other)
       }
     }
@@ -172,12 +172,12 @@ spec fn gap_to_follow(
   leader: Int,
   revisions: [Estimate],
   matches: [Match],
-  catalog: [Source],
+  sources: [Source],
   criteria: Criteria,
 ) -> Duration? {
   issued = try revisions.get(at)?.issued
   followed = try revisions.get(leader)
-  earthquake = try catalog.get(try matches.get(leader)?.earthquake)
+  earthquake = try sources.get(try matches.get(leader)?.earthquake)
   gap = (followed.issued - issued).abs()
   if followed.fits(earthquake, criteria) and gap <= 120s and earthquake.origin <= issued {
     gap

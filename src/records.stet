@@ -15,6 +15,8 @@ pub fn city_key(name: Str) -> CityKey {
   CityKey(unicode.name_key(unicode.words(visible).join(" ")))
 }
 
+// This has to be true just when `city_key` would leave nothing of the name, so change the two
+// together. It runs on every row, and so doesn't build the key.
 pub fn is_blank_city(name: Str) -> Bool {
   name.chars.all(char => char.is_space() or unicode.is_default_ignorable(char))
 }

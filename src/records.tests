@@ -121,3 +121,10 @@ test "a name with nothing to see is never listed" (seed: Int) {
   expect records.add_city(respelled("", edit rng), 1) fails :blank_city
   expect records == sample()
 }
+
+test "a name is blank just when its key is empty" {
+  for code in 0..=0x10ffff {
+    char = Char.of(u32(code)) else continue
+    expect is_blank_city("{char}") == (city_key("{char}") == CityKey(""))
+  }
+}

@@ -71,6 +71,8 @@ fn Sheet.columns(self) -> List<Text> {
 
 // Two stray quotes make one cell of all that's between them, which would hide those rows.
 fn refuse_line_breaks(text: Str) {
+  // Only a quoted cell can hold a line break. Outside quotes an LF ends the row, and a bare CR is
+  // invalid CSV, which is refused when the rows are added.
   if not text.has('"') { return }
 
   // Without names, the reader gives the header too, and rows of any length.

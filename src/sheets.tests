@@ -140,14 +140,18 @@ test "a refusal says where and why" {
     == "onset: must be a date and time, such as 2026-01-02T03:04:05Z, on line 2"
 }
 
-// Notes as a person or an export might write them. The first six are valid, and on one line.
-const notes = [
+// Notes as a person or an export might write them.
+const good_notes: List<Text> = [
   "",
   "radio",
   `""`,
   `""""`,
   `"radio, and the 5"" horn"`,
   "\"a\u{2028}b\"",
+]
+
+// Each of these has a stray quote or a line break.
+const bad_notes: List<Text> = [
   `"`,
   `"radio`,
   `horn"`,
@@ -189,20 +193,21 @@ fn start() -> Records {
 
 test "whatever the notes, a sheet is refused or every row of it is read" (sheet: Sheet, seed: Int) {
   var rng = random.new(seed), expected = start()
+  notes = good_notes + bad_notes
   lines = plain_lines(sheet)
   add(edit expected, sheet, lines.join("\n"))
 
   for _ in 0..100 {
-    picks = lines.map(_ => rng.below(notes.size))
+    picks = lines.map(_ => notes[rng.below(notes.size)])
     column = rng.below(sheet.columns().size + 1)
     noted = List.filled_by(lines.size, index => {
       var cells = lines[index].split(',').map(cell => "{cell}")
-      cells.insert(column, notes[picks[index]])
+      cells.insert(column, picks[index])
       cells.join(",")
     })
 
     var records = start()
-    first_bad = picks.find_where(pick => pick >= 6)
+    first_bad = picks.find_where(pick => bad_notes.has(pick))
     add(edit records, sheet, noted.join(["\n", "\r\n"][rng.below(2)])) catch e {
       expect first_bad is some(index) and "{e}".contains("on line {index + 1}")
       continue
@@ -222,6 +227,11 @@ test "a line break is refused where its row begins, even if that row is invalid 
   )
   expect refusal(:cities, text)
     == "a cell holds a line break, on line {line} (a stray quote may be the reason)"
+}
+
+test "a bare CR outside quotes is refused, whether or not the sheet has any quotes" {
+  expect refusal(:cities, "city,population,note\nLeón,1,two\rlines\nTepic,2,{each("x", `"x"`)}")
+    == "a CR isn't followed by an LF, on line 2 (a line has to end in LF or CRLF)"
 }
 
 test "a quote that's never closed is refused as that" {

@@ -20,7 +20,6 @@ None.
 These are the ones that neither SPEC.md nor README.md gives.
 
 ### Grading
-- A warning is adequate if its forecast for the city reaches the alert threshold, and understates strong shaking by no more than the criteria allow.
 - A warning that arrives just as strong shaking begins is late, even if the criteria ask for no lead.
 - Of two adequate warnings that arrive together, the one issued first gets the credit.
 - A later, lower revision doesn't take a warning back, since the sirens have sounded. There are no cancellations.
@@ -30,8 +29,8 @@ These are the ones that neither SPEC.md nor README.md gives.
 ### Matching
 - A revision fits an earthquake that had begun when it was issued, and is within both match limits. The best fit has the least sum of the two errors, each as a share of its limit. A tie goes to the earlier earthquake, and then to the first by id.
 - An alert is about the best fit of its highest-numbered revision that fits any earthquake. Another revision goes to its own best fit only if it doesn't fit that one. So one that describes a foreshock exactly can count for the main shock, with its "Check".
-- An alert that matches no earthquake isn't a false alarm. It's listed apart, and the cities that it warned are unverified.
-- Every earthquake in the catalog counts, however distant, so a city with no shaking data for it is unverified. One that's listed under two ids counts twice.
+- An alert that matches no earthquake isn't a false alarm. The report lists its revisions apart.
+- An earthquake that's listed under two ids counts twice.
 
 ### `report` and `explain`
 - Earthquakes are listed by origin and then id. Revisions, matched or not, are listed by time of issue, then alert, then number.
@@ -45,14 +44,16 @@ These are the ones that neither SPEC.md nor README.md gives.
 
 ### `verdict`
 - A city in which a strong station has no onset still has shaking data. If it's timely, it counts against the lowest share in time, even if its known onset is inside the blind zone. So does one that would be timely under another threshold, though the report has no "Check" for it.
-- A city of no people, or one that only an unmatched alert warned, is something to judge. One that only a lower threshold would have warned isn't.
+- The line that counts the doubtful revisions is left out if there are none. It counts neither unmatched revisions nor cities' "Check" lines.
+- A quiet city, a city of no people, or one that only an unmatched alert warned, is something to judge, so an archive in which every city is quiet is `met`. A city that only a lower threshold would have warned isn't.
 - A missing target is reported ahead of there being nothing to judge. If both targets are missing, both are named.
 
 ### The input
 - Every CSV file is UTF-8 and needs its header. Extra columns are ignored, but a repeated heading or an unknown criterion is refused. So is a link to a file outside the folder.
 - A row of shaking with an empty intensity is no data. A weak station's onset is ignored, except that one before the origin is refused.
 - Only shaking and deliveries may be repeated. Any other repeated row is refused.
-- An invisible character isn't a space, so two words with only one of those between them are one word. A blank name for `explain` is refused as a city that isn't listed.
+- The invisible characters are Unicode's default-ignorable ones. They aren't spaces, so two words with only one of those between them are one word. A city is printed as it's listed.
+- A name with nothing but white space and invisible characters is refused as blank, or by `explain` as a city that isn't listed.
 - A line break in a cell is a CR or an LF. Unicode's other line separators end no row, and are allowed. A line break is reported ahead of any bad value in the same file.
 - An optional criterion that's `null` is missing. A target or `max_underestimate` may be in quotes or end in zeros.
 - An intensity has at most nine decimal places, and a city at most 4,294,967,295 people. Times are cut to the microsecond.
